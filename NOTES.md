@@ -1,0 +1,22 @@
+# Notes
+
+## Open questions
+SPEC.md is a short brief, so these were decided without the owner.
+- **What is it to touch a star?** A tine has to grow into the star's own cell, by the stag's last
+  year. It may grow on past it. Being next to a star doesn't count.
+- **What is it to cross?** Two strokes cross if they end in one cell, or if they make an X between
+  cells. The left antler mirrors the right, so a tine that reaches the middle crosses its twin.
+- **Is being too long a year that goes wrong?** No. Rules over the allowance are still compared with
+  the shed pairs, so that a player can get them right first and short second. If they match them
+  all, the answer is that they're too long, and the later years aren't grown.
+- **Should progress be saved?** The brief doesn't ask for it, so nothing is. Every stag is open from
+  the start.
+
+## Rules that must always hold
+1. I win with any rules that fit the allowance, match every shed pair cell for cell and touch every
+   star without crossing, whether or not they're the stag's own. I win with no others.
+2. Tines never cross, and I'm never told that they do when they don't.
+3. When a year goes wrong, I'm shown the earliest one.
+4. Every tip grows once a year, all at once. A new tip waits for the next year.
+5. Every stag can be solved within his allowance.
+6. Nothing that I type crashes the game, and a line that's refused leaves my rules as they were.
