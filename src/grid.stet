@@ -1,0 +1,42 @@
+// The grid that antlers grow on, and the eight directions that a tine can take across it.
+
+// Columns count rightward from the middle of the stag's head, and rows upward from the top of it.
+pub data Cell { column: Int, row: Int }
+
+// The headings are listed clockwise. `mark` is how a stroke that goes that way is drawn.
+pub table Heading | columns: Int | rows: Int | mark: Char {
+  up              | 0            | 1         | '|'
+  up_right        | 1            | 1         | '/'
+  right           | 1            | 0         | '-'
+  down_right      | 1            | -1        | '\\'
+  down            | 0            | -1        | '|'
+  down_left       | -1           | -1        | '/'
+  left            | -1           | 0         | '-'
+  up_left         | -1           | 1         | '\\'
+}
+
+// A change of heading, in eighths of a circle clockwise, and the symbol that a rule writes it with.
+pub table Turn | eighths: Int | symbol: Char {
+  left         | -1           | '<'
+  straight     | 0            | '^'
+  right        | 1            | '>'
+}
+
+pub fn Heading.turned(self, turn: Turn) -> Heading {
+  Heading.all[(Int(self) + turn.eighths).floor_mod(8)]
+}
+
+// One cell of bone, which grew into `cell` from the neighbor behind it.
+pub data Stroke { cell: Cell, heading: Heading }
+
+// Returns the stroke that grows out of this one, after the turn.
+pub fn Stroke.next(self, turn: Turn) -> Stroke {
+  heading = @heading.turned(turn)
+  cell = Cell { column: @cell.column + heading.columns, row: @cell.row + heading.rows }
+  Stroke { cell, heading }
+}
+
+// Returns the cell that the stroke grew out of.
+pub fn Stroke.start(self) -> Cell {
+  Cell { column: @cell.column - @heading.columns, row: @cell.row - @heading.rows }
+}
