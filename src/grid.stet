@@ -26,6 +26,8 @@ pub fn Heading.turned(self, turn: Turn) -> Heading {
   Heading.all[(Int(self) + turn.eighths).floor_mod(8)]
 }
 
+pub fn Heading.mirrored(self) -> Heading { Heading.all[(-Int(self)).floor_mod(8)] }
+
 // One cell of bone, which grew into `cell` from the neighbor behind it.
 pub data Stroke { cell: Cell, heading: Heading }
 

@@ -1,0 +1,63 @@
+import ./growth { Growth, grow }
+import ./rules { Rules }
+
+fn grown(line: Str, years: Int) -> Growth { grow(:leaning, Rules.parse(line), years) }
+
+fn drawn(lines: [Str]) -> Text { lines.join("\n") }
+
+test "the left antler mirrors the right, whose tips have letters" {
+  growth = grown("a = ^(<b)(>^)^a", 1)
+  var picture = Picture(growth.antler)
+  picture.label_tips(growth.tips)
+  expect picture.text() == drawn([
+    `          b a`,
+    `   \|     |/`,
+    `  --\     /--`,
+    `     \   /`,
+    `   <\.---./>`,
+    `     \o o/`,
+    `      (_)`,
+  ])
+}
+
+test "a chart numbers the rows and the columns" {
+  var picture = Picture(grown("a = ^a", 1).antler)
+  picture.put_on_both_sides([Cell { column: 6, row: 3 }], '*')
+  expect picture.chart() == drawn([
+    `          0    5`,
+    ` 3  *     .    .*`,
+    ` 2     \  .  / .`,
+    ` 1      \ . /  .`,
+    `      <\.---./>`,
+    `        \o o/`,
+    `         (_)`,
+  ])
+}
+
+fn panel(years: Int) -> Panel {
+  Panel { caption: "year {years}", picture: Picture(grown("a = ^a", years).antler) }
+}
+
+test "a gallery lines up the heads" {
+  expect gallery([panel(0), panel(1)]) == drawn([
+    `               \     /`,
+    `    \   /       \   /`,
+    `  <\.---./>   <\.---./>`,
+    `    \o o/       \o o/`,
+    `     (_)         (_)`,
+    `   year 0      year 1`,
+  ])
+}
+
+test "a gallery starts a new row when the page is full" {
+  text = gallery([panel(10), panel(11), panel(12)])
+  expect text.count("\n\n") == 1 and text.lines().all(line => line.size <= page_width)
+}
+
+test "a picture that's too large for the page is cropped, and says so" {
+  expect not Picture(grown("a = ^a", 34).antler).text().contains(cropped_note)
+
+  picture = Picture(grown("a = ^a", 35).antler)
+  text = each(picture.text(), picture.chart())
+  expect text.contains(cropped_note) and text.lines().all(line => line.size <= page_width)
+}
