@@ -37,8 +37,9 @@ test "the earliest wrong year is the one reported" {
 }
 
 test "the right cell with the wrong slant is a mismatch" {
-  // The tine's last cell is reached from the beam, and not from below.
-  expect verdict("The Comb", "a = ^(<)^(<<)a") == :wrong(1, :mismatched)
+  // Both fill the same three cells, but reach the top one from different sides.
+  stag = Stag { ..herd[1], habits: Rules.parse("a = (<>)^") }
+  expect judge(stag, Rules.parse("a = (<)^<")) == :wrong(1, :mismatched)
 }
 
 test "one symbol over the allowance doesn't win" {

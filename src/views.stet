@@ -1,0 +1,123 @@
+// What the player is shown of a stag, and of the antlers that their rules grow.
+import ./antler { Antler }
+import ./grid { Cell }
+import ./growth { grow }
+import ./judge { Verdict, untouched_stars }
+import ./picture { Panel, Picture, gallery }
+import ./rules { Rules }
+import ./stags { Stag }
+
+fn paragraphs(parts: [Text]) -> Text { parts.join("\n\n") }
+
+fn place(cell: Cell) -> Text { "row {cell.row}, column {cell.column}" }
+
+pub fn puzzle(stag: Stag) -> Text {
+  var shed_pairs = List<Panel>()
+  for year in 0..=stag.shed_years {
+    caption = if year == 0 { "his stubs" } else { "year {year}" }
+    shed_pairs.push(Panel { caption, picture: Picture(stag.shed(year)) })
+  }
+
+  var sky = Picture(stag.shed(stag.shed_years))
+  sky.put_on_both_sides(stag.stars, '*')
+  paragraphs([
+    "{stag.story}\nThese are the pairs that he has shed:",
+    gallery(shed_pairs),
+    "Here's his last pair under the stars, which he has to touch by year {stag.last_year}:",
+    sky.chart(),
+    "Your rules may have {stag.allowance} strokes and tips in all.",
+  ])
+}
+
+pub fn outcome(stag: Stag, rules: Rules, verdict: Verdict) -> Text {
+  match verdict {
+    :won => victory(stag, rules)
+    :wrong(year, :crossed) => crossing(stag, rules, year)
+    :wrong(year, :mismatched) => mismatch(stag, rules, year)
+    :wrong(year, :missed_stars) => missed_stars(stag, rules, year)
+    :too_long => "Your rules match every shed pair, but their size is {rules.size()} and the "
+      + "allowance is {stag.allowance}.\nShorten them, and he can grow on toward the stars."
+  }
+}
+
+fn victory(stag: Stag, rules: Rules) -> Text {
+  var picture = Picture(grow(stag.stub, rules, stag.last_year).antler)
+  picture.put_on_both_sides(stag.stars, '*')
+  paragraphs([
+    picture.text(),
+    "Year {stag.last_year}. {stag.name} lifts his head, and holds up every star.",
+  ])
+}
+
+// Shows the tips that the year grew from, since the fault is in a rule for one of them.
+fn year_before(stag: Stag, rules: Rules, year: Int) -> Panel {
+  growth = grow(stag.stub, rules, year - 1)
+  var picture = Picture(growth.antler)
+  picture.label_tips(growth.tips)
+  Panel { caption: "your year {year - 1}", picture }
+}
+
+fn crossing(stag: Stag, rules: Rules, year: Int) -> Text {
+  growth = grow(stag.stub, rules, year)
+  var picture = Picture(growth.antler)
+  picture.put_on_both_sides(growth.crossings, 'X')
+  first = growth.crossings[0]
+  what = if first.column == 0 { "the two antlers meet" } else { "tines cross" }
+  paragraphs([
+    "Year {year} goes wrong: {what} at {place(first)}, marked X.",
+    gallery([year_before(stag, rules, year), Panel { caption: "your year {year}", picture }]),
+  ])
+}
+
+// The ways that a cell can differ from the shed pair's.
+table Difference | mark: Char | meaning: Str {
+  missing        | '?'        | "missing"
+  extra          | '#'        | "too many"
+  slanted        | '!'        | "at the wrong slant"
+}
+
+fn differing_cells(grown: Antler, shed: Antler, difference: Difference) -> List<Cell> {
+  match difference {
+    :missing => shed.bone.keys().filter(cell => not grown.bone.has(cell))
+    :extra => grown.bone.keys().filter(cell => not shed.bone.has(cell))
+    :slanted => grown.bone.keys().filter(cell => {
+      shed.bone.has(cell) and grown.mark_at(cell) != shed.mark_at(cell)
+    })
+  }
+}
+
+// Only the right antler is marked, so that the left still shows what grew.
+fn mismatch(stag: Stag, rules: Rules, year: Int) -> Text {
+  grown = grow(stag.stub, rules, year).antler
+  shed = stag.shed(year)
+  var picture = Picture(grown), legend = List<Text>()
+  for difference in Difference.all {
+    cells = differing_cells(grown, shed, difference)
+    if cells.is_empty() { continue }
+    for cell in cells { picture.put(cell, difference.mark) }
+    legend.push("  {difference.mark}  {cells.size.with_noun("cell", "cells")} {difference.meaning}")
+  }
+
+  paragraphs([
+    "Year {year} goes wrong: that isn't the pair that he shed.",
+    gallery([
+      year_before(stag, rules, year),
+      Panel { caption: "your year {year}", picture },
+      Panel { caption: "his year {year}", picture: Picture(shed) },
+    ]),
+    "On the right antler:\n{legend.join("\n")}",
+  ])
+}
+
+fn missed_stars(stag: Stag, rules: Rules, year: Int) -> Text {
+  grown = grow(stag.stub, rules, year).antler
+  missed = untouched_stars(stag, grown)
+  var picture = Picture(grown)
+  picture.put_on_both_sides(stag.stars, '*')
+  picture.put_on_both_sides(missed, '?')
+  paragraphs([
+    "Year {year} goes wrong: every shed pair matches, but he misses the stars marked ?.",
+    picture.chart(),
+    "On the right antler:\n{missed.map(star => "  ?  {place(star)}").join("\n")}",
+  ])
+}
