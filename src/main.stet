@@ -6,9 +6,13 @@ import ./game { Game }
 
 fn main() -> u8 {
   var session = Game.new(), input = io.stdin()
-  loop {
+  Console.print("{session.welcome()}\n")
+  while not session.is_over {
     next = input.read_line() catch error { return io.report(2, "antlers: {error}") }
-    line = next else return 0
-    Console.print("{session.answer(line.utf8_lossy())}\n")
+    bytes = next else break
+    line = bytes.utf8_lossy()
+    if not line.is_blank() { Console.print("\n{session.answer(line)}\n") }
   }
+
+  0
 }
