@@ -5,21 +5,38 @@ import ./stags { Stag, herd }
 import ./views
 
 const how_to_play: Str = embed "help.txt"
+const finale = "The whole herd stands under the sky, and not one star is left to fall."
 
-table Command | purpose: Str {
-  grow        | "try your rules, year after year"
-  look        | "show the shed pairs and the stars again"
-  rules       | "list your rules"
-  clear       | "erase all your rules"
-  help        | "explain the game"
-  quit        | "leave"
+table Command | takes_number: Bool | purpose: Str {
+  grow        | false              | "try your rules, year after year"
+  look        | false              | "show the shed pairs and the stars again"
+  rules       | false              | "list your rules"
+  clear       | false              | "erase all your rules"
+  hint        | false              | "get a hint, and then another"
+  herd        | false              | "list the stags"
+  stag        | true               | "go to stag N"
+  next        | false              | "go to the next stag that isn't solved"
+  help        | false              | "explain the game"
+  quit        | false              | "leave"
 }
 
-pub type Game { rules: Rules, pub readonly is_over: Bool }
+fn Command.usage(self) -> Text {
+  if @takes_number { "{@name} N" } else { @name }
+}
 
-pub fn Game.new() -> Game { Game { rules: Rules.new(), is_over: false } }
+// What the player has done with one stag.
+type Attempt { rules: Rules, hints_seen: Int = 0, is_solved: Bool = false }
 
-fn Game.stag(self) -> read Stag { herd[0] }
+// There's an attempt for each stag of the herd, and `current` is a position in both.
+pub type Game { attempts: List<Attempt>, current: Int = 0, pub readonly is_over: Bool = false }
+
+pub fn Game.new() -> Game {
+  Game { attempts: List.filled(herd.size, Attempt { rules: Rules.new() }) }
+}
+
+fn Game.stag(self) -> read Stag { herd[@current] }
+
+fn Game.attempt(self) -> edit Attempt { @attempts[@current] }
 
 pub fn Game.welcome(self) -> Text {
   "ANTLERS FOR THE SKY\n\n{how_to_play}\n{@look()}\n"
@@ -28,17 +45,24 @@ pub fn Game.welcome(self) -> Text {
 
 pub fn Game.answer(edit self, line: Str) -> Text {
   if line.contains("=") { return @write_rules(line) }
-  command = Command.from_name(line.trim().lower_ascii())
+  (word, rest) = line.trim().cut(' ')
+  command = Command.from_name(word.lower_ascii())
     else return "That's neither a rule, such as a = ^a, nor a command. Type help to list them."
+  if rest is not none and not command.takes_number { return "Type {command.name} by itself." }
+  number = rest?.trim().to_int()
 
   match command {
     :grow => @grow()
     :look => @look()
     :rules => @listed_rules()
     :clear => {
-      @rules = Rules.new()
+      @attempt().rules = Rules.new()
       @listed_rules()
     }
+    :hint => @give_hint()
+    :herd => @listed_herd()
+    :stag => @visit(number)
+    :next => @visit_next()
     :help => help()
     :quit => {
       @is_over = true
@@ -50,23 +74,80 @@ pub fn Game.answer(edit self, line: Str) -> Text {
 fn help() -> Text {
   var text = "{how_to_play}\n"
   text.add("  a = ^a    write a rule, or several with ; between them\n  a =       erase a rule")
-  for command in Command.all { text.add("\n  {command.name.pad_end(10)}{command.purpose}") }
+  for command in Command.all {
+    text.add("\n  {command.usage().pad_end(10)}{command.purpose}")
+  }
+
   text
 }
 
 fn Game.write_rules(edit self, line: Str) -> Text {
-  @rules.write(line) catch problem { return "{problem.message}\nYour rules haven't changed." }
+  @attempt().rules.write(line) catch problem {
+    return "{problem.message}\nYour rules haven't changed."
+  }
+
   @listed_rules()
 }
 
 fn Game.listed_rules(self) -> Text {
-  size = @rules.size()
+  size = @attempt().rules.size()
   allowance = @stag().allowance
   if size == 0 { return "You have no rules. The allowance is {allowance}." }
   warning = if size > allowance { ", which is {size - allowance} too many" } else { "" }
-  "{@rules.text()}    (size {size} of {allowance}{warning})"
+  "{@attempt().rules.text()}    (size {size} of {allowance}{warning})"
 }
 
-fn Game.look(self) -> Text { views.puzzle(@stag()) }
+fn Game.look(self) -> Text {
+  "--- Stag {@current + 1} of {herd.size}: {@stag().name} ---\n\n{views.puzzle(@stag())}"
+}
 
-fn Game.grow(self) -> Text { views.outcome(@stag(), @rules, judge(@stag(), @rules)) }
+fn Game.grow(edit self) -> Text {
+  verdict = judge(@stag(), @attempt().rules)
+  shown = views.outcome(@stag(), @attempt().rules, verdict)
+  if verdict is not :won { return shown }
+
+  @attempt().is_solved = true
+  "{shown}\n{if @next_unsolved() is none { finale } else { "Type next to meet another stag." }}"
+}
+
+fn Game.give_hint(edit self) -> Text {
+  hints = herd[@current].hints
+  edit attempt = @attempt()
+  if attempt.hints_seen < hints.size { attempt.hints_seen += 1 }
+  List.filled_by(attempt.hints_seen, index => "{index + 1}/{hints.size} {hints[index]}").join("\n")
+}
+
+fn Game.listed_herd(self) -> Text {
+  var lines = List<Text>()
+  for index, stag in herd {
+    pointer = if index == @current { ">" } else { " " }
+    star = if @attempts[index].is_solved { "  * solved" } else { "" }
+    lines.push("{pointer}{"{index + 1}".pad_start(3)}  {stag.name}{star}")
+  }
+
+  lines.join("\n")
+}
+
+fn Game.visit(edit self, number: Int?) -> Text {
+  if number is some(chosen) and 1 <= chosen <= herd.size {
+    @current = chosen - 1
+    return if @attempt().rules.size() == 0 { @look() } else { "{@look()}\n{@listed_rules()}" }
+  }
+
+  "Type stag and a number from 1 to {herd.size}."
+}
+
+// Searches from the stag after this one, around the herd and back to him.
+fn Game.next_unsolved(self) -> Int? {
+  for step in 1..=herd.size {
+    index = (@current + step) % herd.size
+    if not @attempts[index].is_solved { return index }
+  }
+
+  none
+}
+
+fn Game.visit_next(edit self) -> Text {
+  index = @next_unsolved() else return finale
+  @visit(index + 1)
+}

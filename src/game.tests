@@ -26,3 +26,38 @@ test "help lists every command, and fits the page" {
   expect play(["help"]).contains("\n  {each(Command.all).name} ")
   expect (play(["help"]) + "\n" + Game.new().welcome()).lines().all(line => line.size < 80)
 }
+
+test "each stag keeps his own rules" {
+  expect play(["a = ^", "stag 2", "rules"]) == "You have no rules. The allowance is 6."
+  expect play(["a = ^", "stag 2", "clear", "stag  1"]).ends_with("a = ^    (size 1 of 3)")
+}
+
+test "a stag's number has to be in range, and other commands take none" {
+  line = each("stag", "stag 0", "stag 11", "stag -1", "stag two", "stag 99999999999999999999")
+  expect play([line]) == "Type stag and a number from 1 to 10."
+  expect play(["grow 3"]) == "Type grow by itself."
+}
+
+test "only a win marks a stag as solved, and next passes over him" {
+  expect not play(["a = ^^", "grow", "a = ^^a; b = ^", "grow", "herd"]).contains("solved")
+  expect play(["a = ^^a", "grow", "next", "herd"])
+    .starts_with("   1  The Pricket  * solved\n>  2  The Comb\n")
+  expect play(["a = ^^a", "grow", "stag 10", "next"]).starts_with("--- Stag 2 of 10: The Comb ---")
+}
+
+test "the last win ends the story" {
+  var game = Game.new()
+  for index, stag in herd {
+    _ = game.answer(stag.habits.text())
+    expect game.answer("grow").ends_with(finale) == (index == herd.size - 1)
+    expect (game.answer("next") == finale) == (index == herd.size - 1)
+  }
+}
+
+test "hints come one at a time, and fit the page" {
+  visit = "stag {each(1..=10)}"
+  expect play([visit, "hint"]).lines().size == 1
+
+  lines = play([visit, "hint", "hint", "hint"])
+  expect lines.lines().size == 2 and lines.lines().all(line => line.size < 80)
+}

@@ -50,7 +50,7 @@ pub const herd: List<Stag> = [
     stars: [at(9, 10), at(11, 12), at(12, 11)],
     hints: [
       "Look at the right antler. Each year adds a stem of two, forking halfway.",
-      "A fork goes in parentheses. (<^) veers left, then goes one more straight on.",
+      "A fork goes in parentheses. (<^) veers left, then goes one cell straight.",
     ],
   },
   Stag {
@@ -105,7 +105,7 @@ pub const herd: List<Stag> = [
     allowance: 12,
     stars: [at(5, 8), at(10, 11), at(12, 13), at(20, 19)],
     hints: [
-      "Write down what the lowest tine does in each year. Every age needs a letter.",
+      "Note what the lowest tine does in each year. Every age needs a letter.",
       "A rule needn't grow anything: b = c just waits a year.",
     ],
   },
@@ -161,7 +161,7 @@ pub const herd: List<Stag> = [
     allowance: 12,
     stars: [at(1, 8), at(4, 11), at(7, 11), at(13, 9), at(13, 6), at(13, 3), at(17, 16)],
     hints: [
-      "There's no room in the allowance for a new habit. Could an old one come back?",
+      "The allowance has no room for a new habit. Could an old one come back?",
       "When a tine is three cells long, it starts to behave like the main beam.",
     ],
   },
