@@ -9,6 +9,7 @@ const finale = "The whole herd stands under the sky, and not one star is left to
 
 table Command | takes_number: Bool | purpose: Str {
   grow        | false              | "try your rules, year after year"
+  year        | true               | "show your antlers in year N, with their tips"
   look        | false              | "show the shed pairs and the stars again"
   rules       | false              | "list your rules"
   clear       | false              | "erase all your rules"
@@ -53,6 +54,7 @@ pub fn Game.answer(edit self, line: Str) -> Text {
 
   match command {
     :grow => @grow()
+    :year => @show_year(number)
     :look => @look()
     :rules => @listed_rules()
     :clear => {
@@ -108,6 +110,21 @@ fn Game.grow(edit self) -> Text {
 
   @attempt().is_solved = true
   "{shown}\n{if @next_unsolved() is none { finale } else { "Type next to meet another stag." }}"
+}
+
+// Nothing bounds the growth of rules that are too long, so they're left to the judge.
+fn Game.show_year(self, number: Int?) -> Text {
+  stag = @stag()
+  rules = @attempt().rules
+  if rules.size() > stag.allowance {
+    return "Your rules are over the allowance. Shorten them first, or type grow."
+  }
+
+  if number is some(year) and 0 <= year <= stag.last_year {
+    return views.one_year(stag, rules, year)
+  }
+
+  "Type year and a number from 0 to {stag.last_year}."
 }
 
 fn Game.give_hint(edit self) -> Text {

@@ -61,3 +61,20 @@ test "hints come one at a time, and fit the page" {
   lines = play([visit, "hint", "hint", "hint"])
   expect lines.lines().size == 2 and lines.lines().all(line => line.size < 80)
 }
+
+test "a year shows the player's own antlers, right or wrong" {
+  text = play(["a = >(<)a", "year 1"])
+  expect text.contains("\n 9    * . *\n")
+  expect text.contains("\n 3   |  .  |a\n 2   \\  .  /\n 1    | . |\n")
+}
+
+test "a year has to be one of the stag's, and the rules have to fit" {
+  expect play([each("year", "year -1", "year 5", "year x")])
+    == "Type year and a number from 0 to 4."
+  expect play([each("year 0", "year 4")]).starts_with("Your year")
+  expect play(["a = ^^^a", "year 1"]).starts_with("Your rules are over the allowance.")
+}
+
+test "a year after a crossing shows the crossing" {
+  expect play(["a = <a", "year 4"]).starts_with("Your tines cross in year 2, at X")
+}

@@ -16,13 +16,14 @@ pub const first_kind: Kind = 'a'
 pub data Tip { kind: Kind, on: Stroke }
 
 // `crossings` has the cell where each tine was stopped because it would have crossed another.
-pub data Growth { antler: Antler, tips: List<Tip>, crossings: List<Cell> }
+pub data Growth { year: Int, antler: Antler, tips: List<Tip>, crossings: List<Cell> }
 
 // Returns the antler of the given year, or of the first year in which tines cross if that's
 // earlier. Year 0 is the bare stub.
 pub fn grow(stub: Stub, rules: Rules, years: Int) -> Growth {
   stroke = Stroke { cell: stub_cell, heading: stub.heading }
   var growth = Growth {
+    year: 0,
     antler: Antler.new(),
     tips: [Tip { kind: first_kind, on: stroke }],
     crossings: [],
@@ -30,15 +31,13 @@ pub fn grow(stub: Stub, rules: Rules, years: Int) -> Growth {
 
   if not growth.antler.add(stroke) { panic("a stub is to the right of the middle") }
 
-  for _ in 0..years {
-    if not growth.crossings.is_empty() { break }
-    growth.pass_year(rules)
-  }
+  while growth.year < years and growth.crossings.is_empty() { growth.pass_year(rules) }
 
   growth
 }
 
 fn Growth.pass_year(edit self, rules: Rules) {
+  @year += 1
   last_years_tips = replace(edit @tips, [])
   for tip in last_years_tips {
     if rules.get(tip.kind) is some(rule) { @follow(rule, tip.on) } else { @tips.push(tip) }

@@ -29,6 +29,22 @@ pub fn puzzle(stag: Stag) -> Text {
   ])
 }
 
+// Shows the player's antlers under the stars, without comparing them with a shed pair.
+pub fn one_year(stag: Stag, rules: Rules, year: Int) -> Text {
+  growth = grow(stag.stub, rules, year)
+  var picture = Picture(growth.antler)
+  picture.put_on_both_sides(stag.stars, '*')
+  picture.label_tips(growth.tips)
+  picture.put_on_both_sides(growth.crossings, 'X')
+  heading = if growth.crossings.is_empty() {
+    "Your year {year}, with a letter at each tip of the right antler:"
+  } else {
+    "Your tines cross in year {growth.year}, at X, and nothing grows after that:"
+  }
+
+  paragraphs([heading, picture.chart()])
+}
+
 pub fn outcome(stag: Stag, rules: Rules, verdict: Verdict) -> Text {
   match verdict {
     :won => victory(stag, rules)
