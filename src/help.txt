@@ -11,11 +11,9 @@ one tip, of kind a. Each year, every tip at once becomes what its rule says:
 
 So  a = ^(<b)^a  is a stem with a left fork, and  b = ^b  lengthens each fork:
 
-                                  a
-                                b |
-                                 \|
-                    a          b  |
-                  b |           \ |
+                                b a
+                               b \|
+                  b a           \ |
                    \|            \|
       a             |             |
       |             |             |
