@@ -1,3 +1,5 @@
+import ./model { Draft }
+
 // Returns the answer to the last line.
 fn play(lines: [Str]) -> Text {
   var game = Game.new(), answer = ""
@@ -77,4 +79,41 @@ test "a year has to be one of the stag's, and the rules have to fit" {
 
 test "a year after a crossing shows the crossing" {
   expect play(["a = <a", "year 4"]).starts_with("Your tines cross in year 2, at X")
+}
+
+type Small = Int where -1 <= it <= 11
+type Position = Int where 0 <= it <= 20
+
+type Typed =
+  | rules([Draft; 3])
+  | secret
+  | mistyped(Draft, Position, Char)
+  | command(Command, Small?)
+  | anything(Text)
+
+fn Typed.line(self, stag: Stag) -> Text {
+  match self {
+    :rules(drafts) => model.line_of(drafts.map(draft => draft.body()))
+    :secret => stag.habits.text()
+    :mistyped(draft, position, char) => {
+      var line = "b = {draft.body()}"
+      line.insert(position % (line.size + 1), "{char}")
+      line
+    }
+    :command(command, some(number)) => "{command.name} {number}"
+    :command(command, none) => command.name
+    :anything(text) => text
+  }
+}
+
+test "whatever is typed gets an answer that's safe to print, and can be grown" (
+  session: List<Typed>,
+) {
+  var game = Game.new()
+  for typed in session {
+    for line in [typed.line(game.stag()), "grow", "year {game.stag().last_year}"] {
+      answer = game.answer(line)
+      expect not answer.is_blank() and answer.bytes.all(byte => byte is '\n' | ' '..='~')
+    }
+  }
 }

@@ -1,10 +1,17 @@
 // antlers
 //
 // Plays Antlers for the Sky, a line at a time, on standard input and output.
+import cli
 import io
 import ./game { Game }
 
+// A puzzle about how antlers branch. It explains itself when it starts.
+data Options {}
+
+Options is cli.Cli
+
 fn main() -> u8 {
+  _ = cli.read<Options>("antlers") catch error { return cli.report(error) }
   var session = Game.new(), input = io.stdin()
   Console.print("{session.welcome()}\n")
   while not session.is_over {

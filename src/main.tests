@@ -25,3 +25,10 @@ test "blank lines, CR LF and a missing last newline make no difference" with sce
     expect run_command("", input: "\r\na = ^^a\r\n  \ngrow") == plain
   })
 }
+
+test "the command takes no arguments but --help" with scenarios {
+  scenarios.run(main, autostart: false, () => {
+    expect run_command("--help").stdout.contains("usage")
+    expect run_command("3").exit_code == 2
+  })
+}
