@@ -20,3 +20,18 @@ SPEC.md is a short brief, so these were decided without the owner.
 4. Every tip grows once a year, all at once. A new tip waits for the next year.
 5. Every stag can be solved within his allowance.
 6. Nothing that I type crashes the game, and a line that's refused leaves my rules as they were.
+
+## Other rules
+- A tip with no rule stays where it is, and grows nothing.
+- A tip is the last thing on its tine, and a fork begins with a stroke.
+- Spaces and capitals in a rule make no difference. Rules that are never used count toward the size.
+- Cells are compared by how they're drawn, as `|`, `/`, `-` or `\`. Tips aren't compared.
+- In a year with several faults, a crossing is reported ahead of a mismatch or a missed star.
+- A tine stops where it would cross, the others finish that year, and nothing grows after it.
+- The stag's head isn't in the way of a tine, and is drawn behind it.
+- `year N` only works for rules within the allowance, and up to the stag's last year.
+- A picture shows 36 cells each way from the top of the head, and says so if it leaves any out.
+  Everything is judged, whether or not it's shown.
+- Each stag keeps his own rules and hints until the game ends. Once he's solved, he stays solved.
+- The game exits with 0 at `quit` or the end of the input, and with 2 if it's given an argument
+  other than `--help` or can't read its input.
