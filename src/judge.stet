@@ -63,6 +63,7 @@ pub fn judge(stag: Stag, rules: Rules) -> Verdict {
   }
 
   for year in 1..stag.last_year + 1 {
+    // The years are tried in order, so the first fault that turns up is the earliest.
     invariant every earlier in 1..year { fault_in(stag, rules, earlier) is none }
     invariant year <= stag.shed_years + 1 or rules.size() <= stag.allowance
 
