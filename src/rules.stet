@@ -6,9 +6,47 @@ pub type Kind = Char where it is 'a'..='z'
 
 pub type Symbol = stroke(Turn) | tip(Kind) | fork_start | fork_end
 
-// Only parsing makes one, so its forks are closed, each begins with a stroke, and a tip is always
-// last on its tine. So every tip after the first costs a cell, and tips can't multiply unseen.
 pub type Rule { pub readonly kind: Kind, pub readonly symbols: List<Symbol> }
+  claim are_forks_closed(@symbols) and are_tines_in_order(@symbols)
+
+pub spec fn open_forks_in(symbols: [Symbol]) -> Int {
+  symbols.count(symbol => symbol is :fork_start) - symbols.count(symbol => symbol is :fork_end)
+}
+
+// No fork is closed before it's opened, and none is left open.
+pub spec fn are_forks_closed(symbols: [Symbol]) -> Bool {
+  open_forks_in(symbols) == 0
+    and every end in 0..=symbols.size { open_forks_in(symbols[..end]) >= 0 }
+}
+
+// Each fork begins with a stroke, and a tip is always last on its tine. So every tip after the
+// first costs a cell, and tips can't multiply unseen.
+pub spec fn are_tines_in_order(symbols: [Symbol]) -> Bool {
+  every at in 1..symbols.size {
+    match symbols[at - 1] {
+      :fork_start => symbols[at] is :stroke(_)
+      :tip(_) => symbols[at] is :fork_end
+      :stroke(_) | :fork_end => true
+    }
+  }
+}
+
+// What each character after the equals sign means, as the help says.
+spec fn meaning(char: Char) -> Symbol? {
+  match char {
+    '^' => :stroke(:straight)
+    '<' => :stroke(:left)
+    '>' => :stroke(:right)
+    '(' => :fork_start
+    ')' => :fork_end
+    'a'..='z' => :tip(char)
+    else => none
+  }
+}
+
+spec fn spells(chars: [Char], symbols: [Symbol]) -> Bool {
+  symbols.size == chars.size and every at in 0..chars.size { meaning(chars[at]) == symbols[at] }
+}
 
 pub table Problem | message: Str {
   no_kind         | "A rule starts with one letter and an equals sign, as in a = ^a."
@@ -20,20 +58,32 @@ pub table Problem | message: Str {
 }
 
 fn parse_symbol(char: Char) -> Symbol {
+  claim if succeeds { meaning(char) == result } else { meaning(char) is none }
+
   if Kind.of(char) is some(kind) { return :tip(kind) }
   if char == '(' { return :fork_start }
   if char == ')' { return :fork_end }
   :stroke(Turn.all.first_where(turn => turn.symbol == char) else fail Problem.unknown_symbol)
 }
 
-// Spaces and capitals make no difference.
-pub fn Rule.parse(text: Str) -> Rule {
-  chars = text.lower_ascii().char_list().filter(char => not char.is_space())
-  [letter, '=', ..] = chars else fail Problem.no_kind
-  kind = Kind.of(letter) else fail Problem.no_kind
+fn parse_symbols(chars: [Char]) -> List<Symbol> {
+  claim if succeeds {
+    spells(chars, result) and are_forks_closed(result) and are_tines_in_order(result)
+  }
+
+  // No good rule is refused.
+  claim if fails {
+    every symbols: List<Symbol> {
+      not (spells(chars, symbols) and are_forks_closed(symbols) and are_tines_in_order(symbols))
+    }
+  }
 
   var symbols = List<Symbol>(), open_forks = 0
-  for char in chars[2..] {
+  for at, char in chars {
+    invariant spells(chars[..at], symbols) and are_tines_in_order(symbols)
+    invariant open_forks == open_forks_in(symbols)
+    invariant every end in 0..=at { open_forks_in(symbols[..end]) >= 0 }
+
     symbol = parse_symbol(char)
     if symbols.last() is some(:tip(_)) and symbol is not :fork_end { fail Problem.after_tip }
     if symbols.last() is some(:fork_start) and symbol is not :stroke(_) { fail Problem.bare_fork }
@@ -44,7 +94,15 @@ pub fn Rule.parse(text: Str) -> Rule {
   }
 
   if open_forks > 0 { fail Problem.unclosed_fork }
-  Rule { kind, symbols }
+  symbols
+}
+
+// Spaces and capitals make no difference.
+pub fn Rule.parse(text: Str) -> Rule {
+  chars = text.lower_ascii().char_list().filter(char => not char.is_space())
+  [letter, '=', ..] = chars else fail Problem.no_kind
+  kind = Kind.of(letter) else fail Problem.no_kind
+  Rule { kind, symbols: parse_symbols(chars[2..]) }
 }
 
 // Each stroke and each tip counts as one, and parentheses are free.

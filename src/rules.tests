@@ -38,3 +38,29 @@ test "a line with one bad rule changes nothing" {
   expect rules.write("a = <; b = (<") fails :unclosed_fork
   expect rules.text() == "a = ^"
 }
+
+// Returns what's left of the text after one tine, by the grammar as a player would describe it.
+fn after_tine(text: Str) -> Str? {
+  match text.get(0) {
+    some('^' | '<' | '>') => after_tine(text[1..])
+    some('a'..='z') => text[1..]
+    some('(') => {
+      if text.get(1) is not some('^' | '<' | '>') { return none }
+      rest = try after_tine(text[1..])
+      after_tine(try rest.strip_prefix(")"))
+    }
+    else => text
+  }
+}
+
+test "every short rule is taken just if it fits the grammar, and is listed as it was typed" {
+  var bodies: List<Text> = [""]
+  for _ in 1..=6 {
+    bodies = bodies.flat_map(body => "^<()b".char_list().map(char => "{body}{char}"))
+    for body in bodies {
+      line = "z = {body}"
+      listed = Rule.parse(line).text() catch _ { "refused" }
+      expect listed == if after_tine(body) == "" { line } else { "refused" }
+    }
+  }
+}
