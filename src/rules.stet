@@ -124,8 +124,15 @@ pub fn Rule.text(self) -> Text {
 
 // At most one rule for each kind of tip, in alphabetical order.
 pub type Rules { list: List<Rule> }
+  claim every at, rule in @list {
+    every earlier in 0..at { @list[earlier].kind < rule.kind }
+  }
 
-pub fn Rules.new() -> Rules { Rules { list: [] } }
+pub fn Rules.new() -> Rules {
+  claim every kind: Kind { result.get(kind) is none }
+
+  Rules { list: [] }
+}
 
 pub fn Rules.parse(line: Str) -> Rules {
   var rules = Rules.new()
@@ -133,18 +140,23 @@ pub fn Rules.parse(line: Str) -> Rules {
   rules
 }
 
-// Takes in the rules on a line, with semicolons between them. Each replaces any earlier rule for
-// its kind, and one with nothing after its equals sign just erases it.
+// Takes in the rules on a line, with semicolons between them.
 pub fn Rules.write(edit self, line: Str) {
   claim if fails { identical(self, old self) }
 
   written = line.split(';').filter(text => not text.is_blank()).map(text => Rule.parse(text))
-  for rule in take written {
-    @list.retain(other => other.kind != rule.kind)
-    if not rule.symbols.is_empty() { @list.push(rule) }
-  }
+  for rule in take written { @put(rule) }
+}
 
-  @list.sort_by(rule => rule.kind)
+// A rule replaces any earlier one for its kind, and one with nothing after its equals sign just
+// erases it.
+fn Rules.put(edit self, take rule: Rule) {
+  claim @get(rule.kind) == if rule.symbols.is_empty() { none } else { rule }
+  claim every kind: Kind { kind == rule.kind or @get(kind) == (old self).get(kind) }
+
+  @list.retain(other => other.kind != rule.kind)
+  if not rule.symbols.is_empty() { @list.push(rule) }
+  @list.sort_by(other => other.kind)
 }
 
 pub fn Rules.get(self, kind: Kind) -> read Rule? { @list.first_where(rule => rule.kind == kind) }
