@@ -28,13 +28,15 @@ pub fn Antler.new() -> Antler {
   Antler { bone: Map() }
 }
 
+pub spec fn Antler.has_room_for(self, stroke: Stroke) -> Bool {
+  is_right_of_middle(stroke.cell, stroke.heading) and every cell, heading in @bone {
+    cell != stroke.cell and not share_midpoint(cell, heading, stroke.cell, stroke.heading)
+  }
+}
+
 // Adds the stroke and returns true, unless it would cross a tine of either antler.
 pub fn Antler.add(edit self, stroke: Stroke) -> Bool {
-  claim result
-    == (is_right_of_middle(stroke.cell, stroke.heading) and every cell, heading in old @bone {
-      cell != stroke.cell and not share_midpoint(cell, heading, stroke.cell, stroke.heading)
-    })
-
+  claim result == (old self).has_room_for(stroke)
   claim if result { @bone.get(stroke.cell) == stroke.heading }
   claim every cell: Cell {
     (result and cell == stroke.cell) or @bone.get(cell) == (old @bone).get(cell)

@@ -23,10 +23,23 @@ pub table Turn | eighths: Int | symbol: Char {
 }
 
 pub fn Heading.turned(self, turn: Turn) -> Heading {
+  // This says where the heading points, so it also checks the order of the table.
+  claim match turn {
+    :straight => result == self
+    :left =>
+      result.columns == (@columns - @rows).sign() and result.rows == (@rows + @columns).sign()
+    :right =>
+      result.columns == (@columns + @rows).sign() and result.rows == (@rows - @columns).sign()
+  }
+
   Heading.all[(Int(self) + turn.eighths).floor_mod(8)]
 }
 
-pub fn Heading.mirrored(self) -> Heading { Heading.all[(-Int(self)).floor_mod(8)] }
+pub fn Heading.mirrored(self) -> Heading {
+  claim result.columns == -@columns and result.rows == @rows
+
+  Heading.all[(-Int(self)).floor_mod(8)]
+}
 
 // One cell of bone, which grew into `cell` from the neighbor behind it.
 pub data Stroke { cell: Cell, heading: Heading }
