@@ -28,16 +28,39 @@ test "a tine stops where it would cross, the others finish the year, and growth 
   expect kinds(growth) == ['a'] and growth.antler.bone.size == 3
 }
 
+test "a stopped tine stays stopped after a fork of its own, and its parent carries on" {
+  growth = grown("a = <^(>b)>>c", 1)
+  expect growth.crossings == [Cell { column: 0, row: 3 }]
+  expect growth.tips.is_empty() and growth.antler.bone.size == 2
+
+  forked = grown("a = (<^(>b)>>c)>(>)d", 1)
+  expect forked.crossings == [Cell { column: 0, row: 3 }]
+  expect kinds(forked) == ['d'] and forked.antler.bone.size == 4
+}
+
+fn point(cell: Cell) -> model.Point { (cell.column, cell.row) }
+
+fn drawing(growth: Growth) -> Map<model.Point, Char> {
+  Map.of_pairs(growth.antler.bone.map((cell, heading) => (point(cell), heading.mark)))
+}
+
 fn expect_same_as_model(stub: Stub, bodies: [Text]) {
   rules = Rules.parse(model.line_of(bodies))
   for year in 0..=6 {
     growth = grow(stub, rules, year)
     lines = model.lines_in_year(stub is :leaning, bodies, year)
-    expect growth.crossings.is_empty() == not model.has_crossing(lines)
-    if not growth.crossings.is_empty() { return }
+    expect growth.year == year and growth.crossings.is_empty() == not model.has_crossing(lines)
+    if growth.crossings.is_empty() {
+      expect drawing(growth) == model.drawing(lines)
+      continue
+    }
 
-    marks = growth.antler.bone.map((cell, heading) => ((cell.column, cell.row), heading.mark))
-    expect Map.of_pairs(marks) == model.drawing(lines)
+    remains = model.remains_of_year(stub is :leaning, bodies, year)
+    expect drawing(growth) == model.drawing(remains.lines)
+    expect growth.crossings.map(point) == remains.stops
+    expect growth.tips.map(tip => (Char(tip.kind), point(tip.on.cell))) == remains.tips
+    expect grow(stub, rules, year + 1) == growth
+    return
   }
 }
 

@@ -49,27 +49,79 @@ fn rewritten(word: Str, bodies: [Text]) -> Text {
   next
 }
 
-// Returns the lines of the right antler.
-pub fn lines_in_year(leans: Bool, bodies: [Text], year: Int) -> List<Line> {
+fn word_in_year(bodies: [Text], year: Int) -> Text {
   var word = "a"
   for _ in 0..year { word = rewritten(word, bodies) }
+  word
+}
 
-  var x = 2, y = 1, dx = if leans { 1 } else { 0 }, dy = 1
-  var lines: List<Line> = [Line { from: (x - dx, 0), to: (x, y) }]
-  var saved = List<(Int, Int, Int, Int)>()
+fn stub_line(leans: Bool) -> Line {
+  Line { from: (if leans { 1 } else { 2 }, 0), to: (2, 1) }
+}
+
+fn Line.onward(self, char: Char) -> Line {
+  var dx = @to.0 - @from.0, dy = @to.1 - @from.1
+  if char == '<' { (dx, dy) = ((dx - dy).sign(), (dx + dy).sign()) }
+  if char == '>' { (dx, dy) = ((dx + dy).sign(), (dy - dx).sign()) }
+  Line { from: @to, to: (@to.0 + dx, @to.1 + dy) }
+}
+
+// Returns the line that the pen is on after each character of the word.
+fn pen_lines(start: Line, word: Str) -> List<Line> {
+  var line = start, saved = List<Line>(), lines = List<Line>()
   for char in word.chars {
-    if char == '(' { saved.push((x, y, dx, dy)) }
-    if char == ')' { (x, y, dx, dy) = saved.pop() else panic("unbalanced") }
-    if char == '<' { (dx, dy) = ((dx - dy).sign(), (dx + dy).sign()) }
-    if char == '>' { (dx, dy) = ((dx + dy).sign(), (dy - dx).sign()) }
-    if char is '<' | '>' | '^' {
-      lines.push(Line { from: (x, y), to: (x + dx, y + dy) })
-      x += dx
-      y += dy
-    }
+    if char == '(' { saved.push(line) }
+    if char == ')' { line = saved.pop() else panic("unbalanced") }
+    if char is '<' | '>' | '^' { line = line.onward(char) }
+    lines.push(line)
   }
 
   lines
+}
+
+// Returns the lines of the right antler.
+pub fn lines_in_year(leans: Bool, bodies: [Text], year: Int) -> List<Line> {
+  word = word_in_year(bodies, year)
+  var lines: List<Line> = [stub_line(leans)]
+  for at, line in pen_lines(stub_line(leans), word) {
+    if word[at] is '<' | '>' | '^' { lines.push(line) }
+  }
+
+  lines
+}
+
+// What's left of a year once its tines have been stopped where they'd cross.
+pub data Remains { lines: List<Line>, tips: List<(Char, Point)>, stops: List<Point> }
+
+// The year before has to have no crossing.
+pub fn remains_of_year(leans: Bool, bodies: [Text], year: Int) -> Remains {
+  var remains = Remains { lines: lines_in_year(leans, bodies, year - 1), tips: [], stops: [] }
+  word = word_in_year(bodies, year - 1)
+  for at, line in pen_lines(stub_line(leans), word) {
+    if word[at].is_letter() { remains.sprout(line, rewritten(word[at..at + 1], bodies)) }
+  }
+
+  remains
+}
+
+// After a stop, this skips to the end of the fork that the stop was in.
+fn Remains.sprout(edit self, start: Line, body: Str) {
+  var depth = 0, stopped_depth: Int? = none
+  for at, line in pen_lines(start, body) {
+    if body[at] == '(' { depth += 1 }
+    if body[at] == ')' { depth -= 1 }
+    if stopped_depth is some(stopped) and depth >= stopped { continue }
+
+    stopped_depth = none
+    if body[at].is_letter() { @tips.push((Char(body[at]), line.to)) }
+    if body[at] is not '<' | '>' | '^' { continue }
+    if runs_into(@lines, line) {
+      @stops.push(line.to)
+      stopped_depth = depth
+    } else {
+      @lines.push(line)
+    }
+  }
 }
 
 fn side(line: Line, point: Point) -> Int {
@@ -81,11 +133,18 @@ fn side(line: Line, point: Point) -> Int {
 
 fn straddles(a: Line, b: Line) -> Bool { side(a, b.from) * side(a, b.to) < 0 }
 
+fn cross(a: Line, b: Line) -> Bool { a.to == b.to or (straddles(a, b) and straddles(b, a)) }
+
+fn Line.mirrored(self) -> Line { Line { from: (-@from.0, @from.1), to: (-@to.0, @to.1) } }
+
+fn runs_into(right: [Line], line: Line) -> Bool {
+  cross(line, line.mirrored())
+    or right.any(other => cross(line, other) or cross(line, other.mirrored()))
+}
+
 pub fn has_crossing(right: [Line]) -> Bool {
-  left = right.map(line => Line { from: (-line.from.0, line.from.1), to: (-line.to.0, line.to.1) })
-  both = left + right
-  for index, a in both {
-    if both[..index].any(b => a.to == b.to or (straddles(a, b) and straddles(b, a))) { return true }
+  for index, line in right {
+    if runs_into(right[..index], line) { return true }
   }
 
   false
