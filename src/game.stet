@@ -30,14 +30,29 @@ type Attempt { rules: Rules, hints_seen: Int = 0, is_solved: Bool = false }
 
 // There's an attempt for each stag of the herd, and `current` is a position in both.
 pub type Game { attempts: List<Attempt>, current: Int = 0, pub readonly is_over: Bool = false }
+  claim @attempts.size == herd.size and 0 <= @current < herd.size
+  claim every method { is_fair_change(old self, self) }
+
+// Only the stag that the player is with is affected. He's only marked as solved when his rules
+// win, and then he stays solved.
+spec fn is_fair_change(before: Game, after: Game) -> Bool {
+  every index, stag in herd {
+    was = before.attempts[index]
+    now = after.attempts[index]
+    (index == before.current or identical(now, was))
+      and (now.is_solved == was.is_solved or (now.is_solved and judge(stag, now.rules) is :won))
+  }
+}
 
 pub fn Game.new() -> Game {
+  claim every attempt in result.attempts { not attempt.is_solved }
+
   Game { attempts: List.filled(herd.size, Attempt { rules: Rules.new() }) }
 }
 
 fn Game.stag(self) -> read Stag { herd[@current] }
 
-fn Game.attempt(self) -> edit Attempt { @attempts[@current] }
+fn Game.attempt(self) -> read Attempt { @attempts[@current] }
 
 pub fn Game.welcome(self) -> Text {
   "ANTLERS FOR THE SKY\n\n{how_to_play}\n{@look()}\n"
@@ -45,6 +60,10 @@ pub fn Game.welcome(self) -> Text {
 }
 
 pub fn Game.answer(edit self, line: Str) -> Text {
+  // The rules never change unless the answer lists the new ones, so a refusal leaves them alone.
+  claim result == @listed_rules()
+    or every index, attempt in @attempts { attempt.rules == (old @attempts)[index].rules }
+
   if line.contains("=") { return @write_rules(line) }
   (word, rest) = line.trim().cut(' ')
   command = Command.from_name(word.lower_ascii())
@@ -58,7 +77,7 @@ pub fn Game.answer(edit self, line: Str) -> Text {
     :look => @look()
     :rules => @listed_rules()
     :clear => {
-      @attempt().rules = Rules.new()
+      @attempts[@current].rules = Rules.new()
       @listed_rules()
     }
     :hint => @give_hint()
@@ -84,7 +103,7 @@ fn help() -> Text {
 }
 
 fn Game.write_rules(edit self, line: Str) -> Text {
-  @attempt().rules.write(line) catch problem {
+  @attempts[@current].rules.write(line) catch problem {
     return "{problem.message}\nYour rules haven't changed."
   }
 
@@ -104,11 +123,16 @@ fn Game.look(self) -> Text {
 }
 
 fn Game.grow(edit self) -> Text {
+  spec tried = (old self).attempt()
+  spec judged = judge((old self).stag(), tried.rules)
+  claim @attempt().is_solved == (tried.is_solved or judged is :won)
+  claim result.starts_with(views.outcome(@stag(), tried.rules, judged))
+
   verdict = judge(@stag(), @attempt().rules)
   shown = views.outcome(@stag(), @attempt().rules, verdict)
   if verdict is not :won { return shown }
 
-  @attempt().is_solved = true
+  @attempts[@current].is_solved = true
   "{shown}\n{if @next_unsolved() is none { finale } else { "Type next to meet another stag." }}"
 }
 
@@ -129,7 +153,7 @@ fn Game.show_year(self, number: Int?) -> Text {
 
 fn Game.give_hint(edit self) -> Text {
   hints = herd[@current].hints
-  edit attempt = @attempt()
+  edit attempt = @attempts[@current]
   if attempt.hints_seen < hints.size { attempt.hints_seen += 1 }
   List.filled_by(attempt.hints_seen, index => "{index + 1}/{hints.size} {hints[index]}").join("\n")
 }

@@ -47,6 +47,19 @@ test "only a win marks a stag as solved, and next passes over him" {
   expect play(["a = ^^a", "grow", "stag 10", "next"]).starts_with("--- Stag 2 of 10: The Comb ---")
 }
 
+test "a stag isn't solved by rules that match his shed pairs, and then miss a star or cross" {
+  (number, line, heading) = each(
+    (8, "a = ^(<b)>^<a; b = ^b", "Year 5 goes wrong: every shed pair matches"),
+    (9, "a = ^^(<<b)^a; b = ^b", "Year 4 goes wrong: the two antlers meet"),
+  )
+
+  var game = Game.new()
+  for typed in ["stag {number}", line] { _ = game.answer(typed) }
+  answer = game.answer("grow")
+  expect answer.starts_with(heading) and not answer.contains("Type next")
+  expect not game.answer("herd").contains("solved")
+}
+
 test "the last win ends the story" {
   var game = Game.new()
   for index, stag in herd {
@@ -115,5 +128,83 @@ test "whatever is typed gets an answer that's safe to print, and can be grown" (
       answer = game.answer(line)
       expect not answer.is_blank() and answer.bytes.all(byte => byte is '\n' | ' '..='~')
     }
+  }
+}
+
+type Letter = a | b | c
+type Number = Int where 1 <= it <= 10
+
+type Move =
+  | write(Letter, Draft)
+  | write_badly(Letter, Draft)
+  | copy_secret
+  | visit(Number)
+  | grow
+  | clear
+  | hint
+  | next
+
+// The right side of the rule for each letter, and the rest of what's kept for one stag.
+data Page { bodies: Map<Text, Text> = Map(), hints: Int = 0, is_solved: Bool = false }
+
+fn Page.line(self) -> Text {
+  @bodies
+    .filter_map((letter, body) => if body == "" { none } else { "{letter} = {body}" })
+    .sorted()
+    .join("; ")
+}
+
+fn Page.listing(self, allowance: Int) -> Text {
+  size = @bodies.values().sum(body => body.size - body.count("(") - body.count(")"))
+  if size == 0 { return "You have no rules. The allowance is {allowance}." }
+  excess = if size > allowance { ", which is {size - allowance} too many" } else { "" }
+  "{@line()}    (size {size} of {allowance}{excess})"
+}
+
+test "a session agrees with a plain notebook, with a page for each stag" (moves: List<Move>) {
+  var game = Game.new(), pages = List.filled(herd.size, Page {}), current = 0
+  for move in moves {
+    stag = herd[current]
+    match move {
+      :write(letter, draft) => {
+        _ = game.answer("{letter.name} = {draft.body()}")
+        pages[current].bodies[letter.name] = draft.body()
+      }
+      :write_badly(letter, draft) => {
+        expect game.answer("{letter.name} = {draft.body()}; d = (").ends_with("haven't changed.")
+      }
+      :copy_secret => for rule in stag.habits.text().split_text("; ") {
+        _ = game.answer(rule)
+        pages[current].bodies[rule[..1]] = rule[4..]
+      }
+      :visit(number) => {
+        expect game.answer("stag {number}").contains(views.puzzle(herd[number - 1]))
+        current = number - 1
+      }
+      :grow => {
+        wins = judge(stag, Rules.parse(pages[current].line())) is :won
+        expect game.answer("grow").contains("holds up every star") == wins
+        if wins { pages[current].is_solved = true }
+      }
+      :clear => {
+        _ = game.answer("clear")
+        pages[current].bodies.clear()
+      }
+      :hint => {
+        pages[current].hints = min(pages[current].hints + 1, stag.hints.size)
+        expect game.answer("hint").lines().map(line => copy line[4..])
+          == stag.hints[..pages[current].hints]
+      }
+      :next => {
+        _ = game.answer("next")
+        order = List.filled_by(herd.size, step => (current + 1 + step) % herd.size)
+        current = order.first_where(index => not pages[index].is_solved) else current
+      }
+    }
+
+    expect game.answer("rules") == pages[current].listing(herd[current].allowance)
+    lines = game.answer("herd")
+    expect lines.lines().map(line => line.ends_with("solved")) == pages.map(page => page.is_solved)
+    expect lines.lines().find_where(line => line.starts_with(">")) == current
   }
 }
