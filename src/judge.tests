@@ -55,10 +55,6 @@ test "the last stags need more than their shed pairs show" {
   expect verdict("The Monarch", "a = ^(<b)^(>b)^a; b = ^c; c = ^") == :wrong(5, :missed_stars)
 }
 
-fn bodies_of(rules: Rules) -> List<Text> {
-  "abcd".char_list().map(kind => rules.get(kind).map(rule => copy rule.text()[4..]) else "")
-}
-
 fn verdict_by_model(stag: Stag, bodies: [Text]) -> Verdict {
   leans = stag.stub is :leaning
   size = bodies.sum(body => body.size - body.count("(") - body.count(")"))
@@ -68,7 +64,7 @@ fn verdict_by_model(stag: Stag, bodies: [Text]) -> Verdict {
     if model.has_crossing(lines) { return :wrong(year, :crossed) }
 
     drawn = model.drawing(lines)
-    shed = model.drawing(model.lines_in_year(leans, bodies_of(stag.habits), year))
+    shed = model.drawing(model.lines_in_year(leans, model.bodies_of(stag.habits.text()), year))
     if year <= stag.shed_years and drawn != shed { return :wrong(year, :mismatched) }
     if year == stag.last_year and not stag.stars.all(star => drawn.has((star.column, star.row))) {
       return :wrong(year, :missed_stars)
@@ -83,7 +79,7 @@ type RuleIndex = Int where 0 <= it <= 3
 // Rules drawn from nothing would nearly all fail in year 1, so these differ from the secret in one.
 test "near misses get the model's verdict" (changed: RuleIndex, draft: Draft) {
   for stag in herd {
-    var bodies = bodies_of(stag.habits)
+    var bodies = model.bodies_of(stag.habits.text())
     bodies[changed] = draft.body()
     expect judge(stag, Rules.parse(model.line_of(bodies))) == verdict_by_model(stag, bodies)
   }

@@ -36,6 +36,13 @@ pub fn line_of(bodies: [Text]) -> Text {
   line
 }
 
+// Reads the right sides for a to d from rules as they're listed.
+pub fn bodies_of(line: Str) -> List<Text> {
+  "abcd".char_list().map(kind => {
+    line.split_text("; ").filter_map(rule => rule.strip_prefix("{kind} = ")).join("")
+  })
+}
+
 pub type Point = (Int, Int)
 pub data Line { from: Point, to: Point }
 
@@ -135,7 +142,7 @@ fn straddles(a: Line, b: Line) -> Bool { side(a, b.from) * side(a, b.to) < 0 }
 
 fn cross(a: Line, b: Line) -> Bool { a.to == b.to or (straddles(a, b) and straddles(b, a)) }
 
-fn Line.mirrored(self) -> Line { Line { from: (-@from.0, @from.1), to: (-@to.0, @to.1) } }
+pub fn Line.mirrored(self) -> Line { Line { from: (-@from.0, @from.1), to: (-@to.0, @to.1) } }
 
 fn runs_into(right: [Line], line: Line) -> Bool {
   cross(line, line.mirrored())

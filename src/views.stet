@@ -46,6 +46,8 @@ pub fn one_year(stag: Stag, rules: Rules, year: Int) -> Text {
 }
 
 pub fn outcome(stag: Stag, rules: Rules, verdict: Verdict) -> Text {
+  claim if verdict is :wrong(year, _) { result.starts_with("Year {year} goes wrong: ") }
+
   match verdict {
     :won => victory(stag, rules)
     :wrong(year, :crossed) => crossing(stag, rules, year)

@@ -1,4 +1,5 @@
 import ./judge { judge }
+import ./model { Point }
 import ./stags { herd }
 
 fn shown(number: Int, line: Str) -> Text {
@@ -15,6 +16,65 @@ test "every puzzle and every victory is whole, and fits the page" {
     expect text.count("*") == 2 * stag.stars.size
     expect text.lines().all(line => line.size < 80) and not text.contains("out of the picture")
   }
+}
+
+// Both of the stag's own antlers, as the model draws them.
+fn pair(stag: Stag, year: Int) -> Map<Point, Char> {
+  right = model.lines_in_year(stag.stub is :leaning, model.bodies_of(stag.habits.text()), year)
+  model.drawing(right + right.map(line => line.mirrored()))
+}
+
+fn pair_with_stars(stag: Stag, year: Int) -> Map<Point, Char> {
+  var marks = pair(stag, year)
+  for star in stag.stars {
+    for column in [star.column, -star.column] { marks[(column, star.row)] = '*' }
+  }
+
+  marks
+}
+
+// Reads the text as a player would. It has to have a head for each picture, in order, with just
+// that picture's bone and stars around it. Returns the caption under each head.
+fn read_pictures(text: Str, pictures: [Map<Point, Char>]) -> List<Text> {
+  crown = `<\.---./>`
+  lines = text.lines()
+  var heads = List<Point>(), seen = Map<Point, Char>()
+  for y, line in lines {
+    if line.bytes.any(byte => byte.is_letter()) { continue }
+    for x, char in line.replace(crown, "    O    ").char_list() {
+      if char == 'O' { heads.push((x, y)) }
+      if char is '|' | '/' | '-' | '\\' | '*' { seen[(x, y)] = char }
+    }
+  }
+
+  expect heads.size == pictures.size
+  var wanted = Map<Point, Char>()
+  for index, head in heads {
+    for (column, row), mark in pictures[index] { wanted[(head.0 + column, head.1 - row)] = mark }
+  }
+
+  expect seen == wanted
+  heads.map(((x, y)) => copy lines[y + 3].pad_end(x + 5)[x - 4..x + 5].trim())
+}
+
+test "a puzzle shows every pair and every star that the player is judged on, cell for cell" {
+  stag = herd[each(0..herd.size)]
+  text = puzzle(stag)
+  shed = List.filled_by(stag.shed_years + 1, year => pair(stag, year))
+  captions = read_pictures(text, shed + [pair_with_stars(stag, stag.shed_years)])
+  expect captions[0] == "his stubs"
+  for year in 1..=stag.shed_years { expect captions[year] == "year {year}" }
+  expect text.contains("has to touch by year {stag.last_year}:")
+  expect text.ends_with("Your rules may have {stag.allowance} strokes and tips in all.")
+}
+
+test "a victory shows the last year's antlers holding the stars, cell for cell" {
+  stag = herd[each(0..herd.size)]
+  text = outcome(stag, stag.habits, :won)
+  _ = read_pictures(text, [pair_with_stars(stag, stag.last_year)])
+  expect text.ends_with(
+    "Year {stag.last_year}. {stag.name} lifts his head, and holds up every star."
+  )
 }
 
 test "a mismatch shows the tips that grew it, the cells that differ and the shed pair" {
