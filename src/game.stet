@@ -26,11 +26,12 @@ fn Command.usage(self) -> Text {
 }
 
 // What the player has done with one stag.
-type Attempt { rules: Rules, hints_seen: Int = 0, is_solved: Bool = false }
+type Attempt { rules: Rules, hints_seen: Size = 0, is_solved: Bool = false }
 
 // There's an attempt for each stag of the herd, and `current` is a position in both.
 pub type Game { attempts: List<Attempt>, current: Int = 0, pub readonly is_over: Bool = false }
   claim @attempts.size == herd.size and 0 <= @current < herd.size
+  claim every index, attempt in @attempts { attempt.hints_seen <= herd[index].hints.size }
   claim every method { is_fair_change(old self, self) }
 
 // Only the stag that the player is with is affected. He's only marked as solved when his rules
@@ -60,6 +61,8 @@ pub fn Game.welcome(self) -> Text {
 }
 
 pub fn Game.answer(edit self, line: Str) -> Text {
+  claim terminates
+
   // The rules never change unless the answer lists the new ones, so a refusal leaves them alone.
   claim result == @listed_rules()
     or every index, attempt in @attempts { attempt.rules == (old @attempts)[index].rules }
@@ -180,6 +183,12 @@ fn Game.visit(edit self, number: Int?) -> Text {
 
 // Searches from the stag after this one, around the herd and back to him.
 fn Game.next_unsolved(self) -> Int? {
+  claim if result is some(index) {
+    0 <= index < herd.size and not @attempts[index].is_solved
+  } else {
+    every attempt in @attempts { attempt.is_solved }
+  }
+
   for step in 1..=herd.size {
     index = (@current + step) % herd.size
     if not @attempts[index].is_solved { return index }

@@ -1,7 +1,22 @@
 // The grid that antlers grow on, and the eight directions that a tine can take across it.
 
+// Each cell of a tine takes memory, which runs out long before the grid does.
+pub const edge = 1 << 62
+pub type Coordinate = Int where -edge <= it <= edge
+
+pub fn off_the_grid() -> never {
+  panic("no antler that fits in memory reaches the grid's edge")
+}
+
 // Columns count rightward from the middle of the stag's head, and rows upward from the top of it.
-pub data Cell { column: Int, row: Int }
+pub data Cell { column: Coordinate, row: Coordinate }
+
+fn cell_at(column: Int, row: Int) -> Cell {
+  Cell {
+    column: Coordinate.of(column) else off_the_grid(),
+    row: Coordinate.of(row) else off_the_grid(),
+  }
+}
 
 // The headings are listed clockwise. `mark` is how a stroke that goes that way is drawn.
 pub table Heading | columns: Int | rows: Int | mark: Char {
@@ -47,11 +62,10 @@ pub data Stroke { cell: Cell, heading: Heading }
 // Returns the stroke that grows out of this one, after the turn.
 pub fn Stroke.next(self, turn: Turn) -> Stroke {
   heading = @heading.turned(turn)
-  cell = Cell { column: @cell.column + heading.columns, row: @cell.row + heading.rows }
-  Stroke { cell, heading }
+  Stroke { cell: cell_at(@cell.column + heading.columns, @cell.row + heading.rows), heading }
 }
 
 // Returns the cell that the stroke grew out of.
 pub fn Stroke.start(self) -> Cell {
-  Cell { column: @cell.column - @heading.columns, row: @cell.row - @heading.rows }
+  cell_at(@cell.column - @heading.columns, @cell.row - @heading.rows)
 }

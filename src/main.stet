@@ -4,6 +4,7 @@
 import cli
 import io
 import ./game { Game }
+import ./grid { off_the_grid }
 
 // A puzzle about how antlers branch. It explains itself when it starts.
 data Options {}
@@ -11,6 +12,8 @@ data Options {}
 Options is cli.Cli
 
 fn main() -> u8 {
+  claim never panics except [off_the_grid]
+
   _ = cli.read<Options>("antlers") catch error { return cli.report(error) }
   var session = Game.new(), input = io.stdin()
   Console.print("{session.welcome()}\n")

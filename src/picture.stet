@@ -1,6 +1,6 @@
 // Draws a stag and his antlers in text.
 import ./antler { Antler }
-import ./grid { Cell }
+import ./grid { Cell, Coordinate }
 import ./growth { Tip }
 
 const page_width = 79
@@ -56,7 +56,7 @@ pub fn Picture.label_tips(edit self, tips: [Tip]) {
 }
 
 // A picture covers the columns from -half_width to half_width, so that the stag is in the middle.
-data Frame { half_width: Int, top: Int, bottom: Int }
+data Frame { half_width: Coordinate, top: Coordinate, bottom: Coordinate }
 
 fn Picture.frame(self) -> Frame {
   var frame = Frame { half_width: 0, top: 0, bottom: 0 }
@@ -69,7 +69,7 @@ fn Picture.frame(self) -> Frame {
   frame
 }
 
-fn Picture.row_text(self, row: Int, half_width: Int) -> Text {
+fn Picture.row_text(self, row: Coordinate, half_width: Coordinate) -> Text {
   var text = ""
   for column in -half_width..=half_width {
     text.push_char(@marks.get(Cell { column, row }) else ' ')

@@ -1,12 +1,12 @@
 // What rules call for, if nothing were ever in a tine's way. It's only used in claims, as the
 // standard that growth is held to.
 import ./antler { is_right_of_middle, share_midpoint }
-import ./grid { Cell, Stroke, Turn }
+import ./grid { Cell, Stroke, Turn, edge }
 import ./growth { Stub, Tip }
 import ./rules { Rules, Symbol }
 
-// A cell holds only 64 bits each way, which no antler that fits in memory comes near.
-spec fn fitted(number: Int) -> Int { max(Int.min_value(), min(number, Int.max_value())) }
+// A plan has to say something at the grid's edge, though no antler gets there.
+spec fn fitted(number: Int) -> Int { max(-edge, min(number, edge)) }
 
 pub spec fn onward(stroke: Stroke, turn: Turn) -> Stroke {
   heading = stroke.heading.turned(turn)

@@ -159,8 +159,22 @@ fn Rules.put(edit self, take rule: Rule) {
   @list.sort_by(other => other.kind)
 }
 
-pub fn Rules.get(self, kind: Kind) -> read Rule? { @list.first_where(rule => rule.kind == kind) }
+pub fn Rules.get(self, kind: Kind) -> read Rule? {
+  claim if result is some(rule) {
+    rule.kind == kind and @list.has(rule)
+  } else {
+    every rule in @list { rule.kind != kind }
+  }
 
-pub fn Rules.size(self) -> Int { @list.sum(rule => rule.size()) }
+  @list.first_where(rule => rule.kind == kind)
+}
+
+pub fn Rules.size(self) -> Int {
+  claim never panics
+
+  // There are at most 26 rules, so the sum can't overflow.
+  proof pigeonhole_in_range(@list, rule => Int(rule.kind), Int('a'), Int('z') + 1)
+  @list.sum(rule => rule.size())
+}
 
 pub fn Rules.text(self) -> Text { @list.map(rule => rule.text()).join("; ") }

@@ -1,6 +1,6 @@
 // The puzzles.
 import ./antler { Antler }
-import ./grid { Cell }
+import ./grid { Cell, Coordinate }
 import ./growth { Stub, grow }
 import ./rules { Rules }
 
@@ -10,7 +10,7 @@ pub data Stag {
   stub: Stub,
   habits: Rules,  // His secret. It's only used to grow the shed pairs, so other rules can win too.
   shed_years: Int,
-  last_year: Int,
+  last_year: Size,
   allowance: Int,
   stars: List<Cell>,  // Those on the right. The left antler reaches their mirror images.
   hints: List<Text>,
@@ -22,7 +22,7 @@ fn secret(line: Str) -> Rules {
   Rules.parse(line) catch problem { panic("{problem.message}") }
 }
 
-fn at(column: Int, row: Int) -> Cell { Cell { column, row } }
+fn at(column: Coordinate, row: Coordinate) -> Cell { Cell { column, row } }
 
 pub const herd: List<Stag> = [
   Stag {
