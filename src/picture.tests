@@ -1,3 +1,4 @@
+import ./grid { Heading }
 import ./growth { Growth, grow }
 import ./rules { Rules }
 
@@ -18,6 +19,13 @@ test "the left antler mirrors the right, whose tips have letters" {
     `     \o o/`,
     `      (_)`,
   ])
+}
+
+test "every tip has a letter, which goes on the tip itself if there's bone ahead" {
+  growth = grown("a = ^(^b)(<c)(>d)e", 1)
+  var picture = Picture(growth.antler)
+  picture.label_tips(growth.tips)
+  expect picture.text().starts_with(drawn([`          c b`, `   \|     |/`, `   -\     e-d`]))
 }
 
 test "a chart numbers the rows and the columns" {
@@ -60,4 +68,29 @@ test "a picture that's too large for the page is cropped, and says so" {
   picture = Picture(grown("a = ^a", 35).antler)
   text = each(picture.text(), picture.chart())
   expect text.contains(cropped_note) and text.lines().all(line => line.size <= page_width)
+}
+
+// Returns how far across and down the part is.
+fn position(text: Str, part: Str) -> (Int, Int) {
+  for down, line in text.lines() {
+    if line.find_bytes(part) is some(across) { return (across, down) }
+  }
+
+  panic("it isn't in the text")
+}
+
+test "a mark is drawn in its place up to 36 cells each way, and beyond that the picture says so" {
+  heading = each(Heading.all)
+  distance = each(36, 37)
+  cell = Cell { column: distance * heading.columns, row: distance * heading.rows }
+  var picture = Picture(Antler.new())
+  picture.put(cell, '*')
+  for text in [picture.text(), picture.chart()] {
+    expect text.contains(cropped_note) == (distance == 37)
+    expect text.count("*") == if distance == 37 { 0 } else { 1 }
+    if distance == 36 {
+      (star, crown) = (position(text, "*"), position(text, "---"))
+      expect (star.0 - (crown.0 + 1), crown.1 - star.1) == (cell.column, cell.row)
+    }
+  }
 }

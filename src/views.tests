@@ -77,6 +77,14 @@ test "a victory shows the last year's antlers holding the stars, cell for cell" 
   )
 }
 
+test "a victory shows the player's antlers, and not the stag's own" {
+  bodies: List<Text> = ["^^b", "^^c", "^^(>)^c"]
+  right = model.lines_in_year(false, bodies, 4)
+  var marks = model.drawing(right + right.map(line => line.mirrored()))
+  for column in [2, -2] { marks[(column, 9)] = '*' }
+  _ = read_pictures(outcome(herd[0], Rules.parse(model.line_of(bodies)), :won), [marks])
+}
+
 test "a mismatch shows the tips that grew it, the cells that differ and the shed pair" {
   expect shown(2, "a = (<>)^^a") == drawn([
     `Year 1 goes wrong: that isn't the pair that he shed.`,
@@ -97,6 +105,27 @@ test "a mismatch shows the tips that grew it, the cells that differ and the shed
   ])
 }
 
+test "a later mismatch shows the year before it, and that year's shed pair" {
+  expect shown(4, "a = ^(<b)^a; b = ^") == drawn([
+    `Year 3 goes wrong: that isn't the pair that he shed.`,
+    "",
+    `                    \|             |/   \|             |/`,
+    `              b a    \ |         | /     \ |         | /`,
+    `   \|         |/      \|       ? |/       \| |     | |/`,
+    `    \ |     | /        \ |     | /         \ |     | /`,
+    `     \|     |/          \|     |/           \|     |/`,
+    `      \     /            \     /             \     /`,
+    `       \   /              \   /               \   /`,
+    `     <\.---./>          <\.---./>           <\.---./>`,
+    `       \o o/              \o o/               \o o/`,
+    `        (_)                (_)                 (_)`,
+    `    your year 2        your year 3         his year 3`,
+    "",
+    `On the right antler:`,
+    `  ?  1 cell missing`,
+  ])
+}
+
 test "a mismatch names only the kinds of difference that it has" {
   expect shown(1, "a = ^^").ends_with("On the right antler:\n  ?  2 cells missing")
   expect shown(1, "a = ^^^a").ends_with("On the right antler:\n  #  1 cell too many")
@@ -112,10 +141,41 @@ test "a crossing is marked and placed" {
   expect text.contains("X     X")
 }
 
+test "a later crossing shows the year before it" {
+  expect shown(4, "a = ^(<b)^a; b = <^^") == drawn([
+    `Year 2 goes wrong: the two antlers meet at row 6, column 0, marked X.`,
+    "",
+    `                      X`,
+    `                \|   / \   |/`,
+    `          b a    \  /   \  /`,
+    `   \|     |/      \|     |/`,
+    `    \     /        \     /`,
+    `     \   /          \   /`,
+    `   <\.---./>      <\.---./>`,
+    `     \o o/          \o o/`,
+    `      (_)            (_)`,
+    `  your year 1    your year 2`,
+  ])
+}
+
+test "of two crossings in a year, both are marked and the first is placed" {
+  text = shown(1, "a = ^(<^^)(>)>")
+  expect text.starts_with("Year 1 goes wrong: the two antlers meet at row 4, column 0, marked X.")
+  expect text.contains(`X / \ X`)
+}
+
+test "a year's chart marks a crossing, and the tips of the tines that went on" {
+  text = one_year(herd[0], Rules.parse("a = (<^)>b"), 1)
+  expect text.contains("\n 3      X   b\n 2   \\ /.\\ /\n 1    | . |\n")
+}
+
 test "missed stars are marked and listed, and the others are held" {
   text = shown(8, "a = ^(<b)>^<a; b = ^b")
   expect text.starts_with("Year 5 goes wrong: every shed pair matches")
   expect text.count("*") == 2 and text.ends_with("  ?  row 8, column 6\n  ?  row 8, column 8")
+
+  // One is in the heading. Four stars are on both sides, and listed.
+  expect text.count("?") == 1 + 4 * 3
 }
 
 expect shown(1, "a = ^^a; b = ^^").contains("their size is 5 and the allowance is 3.")
