@@ -62,7 +62,16 @@ fn Antler.has_stroke(self, from: Cell, to: Cell) -> Bool {
 }
 
 // Returns what a drawing of the antler shows in the cell.
-pub fn Antler.mark_at(self, cell: Cell) -> Char? { @bone.get(cell)?.mark }
+pub fn Antler.mark_at(self, cell: Cell) -> Char? {
+  claim result == match @bone.get(cell) {
+    none => none
+    some(heading) if heading.columns == 0 => '|'
+    some(heading) if heading.rows == 0 => '-'
+    some(heading) => if heading.columns == heading.rows { '/' } else { '\\' }
+  }
+
+  @bone.get(cell)?.mark
+}
 
 // Compares the drawings. They don't show which way a stroke grew, or out of which tine.
 pub fn Antler.looks_like(self, other: Antler) -> Bool {
