@@ -29,6 +29,13 @@ test "help lists every command, and fits the page" {
   expect (play(["help"]) + "\n" + Game.new().welcome()).lines().all(line => line.size < 80)
 }
 
+test "the game opens on the first puzzle, and look shows the current one again" {
+  expect Game.new().welcome().contains(views.puzzle(herd[0]))
+
+  number = each(1..=herd.size)
+  expect play(["stag {number}", "look"]).ends_with(views.puzzle(herd[number - 1]))
+}
+
 test "each stag keeps his own rules" {
   expect play(["a = ^", "stag 2", "rules"]) == "You have no rules. The allowance is 6."
   expect play(["a = ^", "stag 2", "clear", "stag  1"]).ends_with("a = ^    (size 1 of 3)")
@@ -81,6 +88,18 @@ test "a year shows the player's own antlers, right or wrong" {
   text = play(["a = >(<)a", "year 1"])
   expect text.contains("\n 9    * . *\n")
   expect text.contains("\n 3   |  .  |a\n 2   \\  .  /\n 1    | . |\n")
+}
+
+test "each of a stag's years can be shown, and no later one" {
+  number = each(1..=herd.size)
+  stag = herd[number - 1]
+  var game = Game.new()
+  for line in ["stag {number}", stag.habits.text()] { _ = game.answer(line) }
+  for year in 0..=stag.last_year {
+    expect game.answer("year {year}") == views.one_year(stag, stag.habits, year)
+  }
+
+  expect game.answer("year {stag.last_year + 1}").ends_with("from 0 to {stag.last_year}.")
 }
 
 test "a year has to be one of the stag's, and the rules have to fit" {

@@ -26,6 +26,12 @@ test "strokes and tips count toward the size, even in a rule that's never used" 
   expect Rules.parse("a = ^(<b)^a; z = (<)(>)").size() == 7
 }
 
+test "one line can hold a rule for every letter, and they all count" {
+  each_rule = "abcdefghijklmnopqrstuvwxyz".char_list().map(kind => "{kind} = ^(<){kind}")
+  rules = Rules.parse(each_rule.reversed().join(";"))
+  expect rules.text() == each_rule.join("; ") and rules.size() == 26 * 3
+}
+
 test "a rule replaces the earlier one for its kind, and an empty one erases it" {
   var rules = Rules.parse("c = ^; a = ^c; b = <;")
   expect rules.text() == "a = ^c; b = <; c = ^"

@@ -44,3 +44,9 @@ expect_text 'not one star is left to fall'
 printf 'a = \377\033[2J\n\000\n' | "$PROGRAM" > out
 expect_text 'use only ^ < > ( ) and letters'
 expect_text "That's neither a rule"
+
+# A folder can't be read as input.
+status=0
+"$PROGRAM" < . > out 2>&1 || status=$?
+test "$status" = 2 || { echo "expected exit code 2, but got $status"; exit 1; }
+expect_text 'antlers: "standard input"'
