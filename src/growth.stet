@@ -58,6 +58,8 @@ pub fn grow(stub: Stub, rules: Rules, years: Int) -> Growth {
   while growth.year < years and growth.crossings.is_empty() {
     invariant 0 <= growth.year <= max(years, 0) and (growth.year > 0 or growth.crossings.is_empty())
     invariant growth.keeps_to(planned(stub, rules, growth.year))
+
+    // Growth stops at a crossing, so the year that it reports is the first to have one.
     invariant every earlier in 0..growth.year { planned(stub, rules, earlier).is_clear() }
 
     growth.pass_year(rules)
@@ -94,6 +96,7 @@ fn Growth.follow(edit self, rule: Rule, from: Stroke) {
   var end: Stroke? = from
   var fork_points = List<Stroke?>()
   for at, symbol in rule.symbols {
+    // Each tine is where the plan's pen is, unless a crossing has stopped it.
     spec pen = pen_after(rule.symbols[..at], from)
 
     invariant every plan: Plan {
