@@ -44,19 +44,37 @@ you're stuck, and `help` for the other commands. This solves the fourth stag, wh
     printf 'stag 4\na = ^(<b)^a\nb = ^b\ngrow\n' | tmp/main
 
 ## What's proved
-- No antler has two strokes that end in one cell or make an X, or one that reaches the middle, where
-  its mirror image would meet it. A stroke is refused only if it would do one of those, or would run
-  back along another.
-- Given the antlers that rules grow and the rules' size, the judge gives a win exactly when the size
+- **Crossings.** No antler has two strokes that end in one cell or make an X, or one that reaches
+  the middle, where its mirror image would meet it. A stroke is refused only if it would do one of
+  those, or would run back along another. Each refused stroke is reported as a crossing, and no
+  other is.
+- **Growth.** src/plan.stet says what rules call for if nothing is in the way: every tip grows once
+  a year, and a new tip waits. If that has no crossing, exactly those strokes and tips are grown,
+  for the years asked. If it has, growth ends in the first such year, a crossing is reported at a
+  cell where the plan has one, and no stroke grows that isn't in the plan.
+- **Winning.** Given the rules' size and the shed pairs, the judge gives a win exactly when the size
   is within the allowance, no year has a crossing, each shed pair is matched in every cell and each
   star is touched.
-- When the judge names a year, that year has the fault that it names, and no earlier year has any.
-- A line of rules that's refused leaves the rules as they were.
+- **The earliest year.** When the judge names a year, that year has the fault that it names, and no
+  earlier year has any. The game's answer begins by naming that year.
+- **Progress.** Growing marks a stag as solved if the judge gives a win, and nothing marks him
+  unless his rules win. He then stays solved. No line changes the rules, hints or win of another
+  stag.
+- **Rules.** The symbols after an equals sign are accepted exactly when they're all known, the forks
+  are closed, each fork begins with a stroke and each tip ends its tine. They're read as the help
+  says. A rule replaces or erases the one for its own letter, and no other. Rules only change when
+  the answer lists the new ones, so a refused line leaves them as they were.
+- **No crashes.** Every line gets an answer, and no input makes the game panic, short of a tine
+  that's 2^62 cells long. That doesn't cover time, memory or output that can't be written.
 
 ## What's only tested
-- That rules grow the right antlers, and that each refused stroke is reported as a crossing. Growth
-  and verdicts are compared with a separate, plain model on generated rules.
-- Reading rules, counting their size, the pictures, the wording of a verdict and the commands.
-- That every stag can be solved, which a script does in the built program.
-- That no input crashes the game, on generated sessions and on rules of a million strokes. Indexes
-  and arithmetic that the compiler can't prove safe are checked at run time.
+- In the year of a crossing, that a tine stays stopped and the others finish. That's compared with a
+  separate, plain model on generated rules, as are growth, the stubs and the verdicts.
+- Splitting a line into rules, reading each one's letter, ignoring spaces and capitals, counting the
+  size and listing the rules.
+- That each command does its job. Generated sessions are compared with a plain model.
+- The pictures, and the rest of a verdict's wording. Each stag's puzzle and victory are read back
+  from the text, and every shed pair and star is compared with the model, cell for cell.
+- That every stag can be solved, which a script does for all ten in the built program.
+- The exit codes, and that rules of a million strokes get a short answer. A line has no limit, and a
+  longer one takes more memory.
