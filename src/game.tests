@@ -29,6 +29,18 @@ test "help lists every command, and fits the page" {
   expect (play(["help"]) + "\n" + Game.new().welcome()).lines().all(line => line.size < 80)
 }
 
+// The rules that the help gives as its example. Each has two spaces on either side of it.
+fn example_in_help() -> Text {
+  sentence = how_to_play.lines().first_where(line => line.starts_with("So  "))
+    else panic("the help has an example")
+  sentence.split_text("  ").filter(part => part.contains("=")).join("; ")
+}
+
+test "the help's example can be tried on a stag with the same upright stub" {
+  expect play(["stag 3", example_in_help(), "year 2"]).lines()[0]
+    == "Your year 2, with a letter at each tip of the right antler:"
+}
+
 test "the game opens on the first puzzle, and look shows the current one again" {
   expect Game.new().welcome().contains(views.puzzle(herd[0]))
 
