@@ -1,4 +1,5 @@
-import ./model { Draft }
+import ./growth { grow }
+import ./model { Draft, Point }
 
 // Returns the answer to the last line.
 fn play(lines: [Str]) -> Text {
@@ -39,6 +40,38 @@ fn example_in_help() -> Text {
 test "the help's example can be tried on a stag with the same upright stub" {
   expect play(["stag 3", example_in_help(), "year 2"]).lines()[0]
     == "Your year 2, with a letter at each tip of the right antler:"
+}
+
+// Reads what the help draws above a caption, which is centered under an upright stub.
+fn drawing_in_help(caption: Str) -> Map<Point, Char> {
+  lines = how_to_play.lines()
+  below = lines.find_where(line => line.trim().starts_with("stub ")) else panic("it has captions")
+  start = lines[below].find_bytes(caption) else panic("it has this caption")
+  stub = start + caption.size / 2
+  var marks = Map<Point, Char>(), row = 1
+  while not lines[below - row].is_blank() {
+    for across, char in lines[below - row].char_list() {
+      if char != ' ' and (across - stub).abs() <= 6 { marks[(2 + across - stub, row)] = char }
+    }
+
+    row += 1
+  }
+
+  marks
+}
+
+test "each picture in the help is what the game grows from its rules, cell for cell" {
+  (year, caption) = each((0, "stub"), (1, "year 1"), (2, "year 2"))
+  growth = grow(:upright, Rules.parse(example_in_help()), year)
+  var marks = Map<Point, Char>()
+  for cell, heading in growth.antler.bone { marks[(cell.column, cell.row)] = heading.mark }
+  for tip in growth.tips {
+    ahead = tip.on.next(:straight).cell
+    marks[(ahead.column, ahead.row)] = tip.kind
+  }
+
+  expect drawing_in_help(caption) == marks
+  expect growth.crossings.is_empty()
 }
 
 test "the game opens on the first puzzle, and look shows the current one again" {
