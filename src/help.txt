@@ -9,15 +9,16 @@ one tip, of kind a. Each year, every tip at once becomes what its rule says:
   ( )  a fork: grow what's inside, then carry on from where it began
   a-z  end the tine in a tip of that kind, which grows next year
 
-So  a = ^(<b)^a  is a stem with a left fork, and  b = ^b  lengthens each fork:
+So  a = ^(>b)^a  is a stem with a right fork, and  b = ^b  lengthens each fork:
 
-                                b a
-                               b \|
-                  b a           \ |
-                   \|            \|
+                                  a b
+                                  |/ b
+                    a b           | /
+                    |/            |/
       a             |             |
       |             |             |
     stub         year 1        year 2
 
-Tines may never cross. Each stroke and tip after an = counts toward the stag's
-allowance, and parentheses are free. Any rules that fit, and work, will win.
+Tines may never cross, or reach the middle, where the two antlers would meet.
+Each stroke and tip after an = counts toward the stag's allowance, and
+parentheses are free. Any rules that fit, and work, will win.
