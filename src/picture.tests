@@ -1,4 +1,4 @@
-import ./grid { Heading }
+import ./grid { Heading, Stroke }
 import ./growth { Growth, grow }
 import ./rules { Rules }
 
@@ -26,6 +26,41 @@ test "every tip has a letter, which goes on the tip itself if there's bone ahead
   var picture = Picture(growth.antler)
   picture.label_tips(growth.tips)
   expect picture.text().starts_with(drawn([`          c b`, `   \|     |/`, `   -\     e-d`]))
+}
+
+const top_left = Cell { column: -8, row: 5 }
+const bottom_right = Cell { column: 8, row: -5 }
+
+// Returns what a player sees in each cell between those corners.
+fn seen_in(take picture: Picture) -> Map<Cell, Char> {
+  for corner in [top_left, bottom_right] { picture.put(corner, '*') }
+  var seen = Map<Cell, Char>()
+  for down, line in picture.text().lines() {
+    for across, char in line.pad_end(19)[2..].char_list() {
+      seen[Cell { column: top_left.column + across, row: top_left.row - down }] = char
+    }
+  }
+
+  seen
+}
+
+test "wherever a tip is, its letter only covers its stroke if something shows ahead of it" {
+  heading = each(Heading.all)
+  for column in 1..=7 {
+    for row in -4..=4 {
+      stroke = Stroke { cell: Cell { column, row }, heading }
+      var antler = Antler.new()
+      if not antler.add(stroke) { continue }  // It would start in the middle.
+
+      var picture = Picture(antler)
+      var wanted = seen_in(picture)
+      ahead = stroke.next(:straight).cell
+      labeled = if wanted.get(ahead) == ' ' { ahead } else { stroke.cell }
+      wanted[labeled] = 'k'
+      picture.label_tips([Tip { kind: 'k', on: stroke }])
+      expect seen_in(picture) == wanted
+    }
+  }
 }
 
 test "a chart numbers the rows and the columns" {
