@@ -29,6 +29,8 @@ SPEC.md is a short brief, so these were decided without the owner.
 - In a year with several faults, a crossing is reported ahead of a mismatch or a missed star.
 - A tine stops where it would cross, the others finish that year, and nothing grows after it.
 - The stag's head isn't in the way of a tine, and is drawn behind it.
+- A tip's letter is drawn just ahead of it. If bone, a star, the head or another letter is there, it
+  covers the tip's own cell instead, and the left antler still shows that cell.
 - `year N` only works for rules within the allowance, and up to the stag's last year.
 - A picture shows 36 cells each way from the top of the head, and says so if it leaves any out.
   Everything is judged, whether or not it's shown.

@@ -20,7 +20,9 @@ pub fn Picture.new(antler: Antler) -> Picture {
   var picture = Picture { marks: Map(), is_cropped: false }
   for down, line in head {
     for across, char in line.char_list() {
-      picture.put(Cell { column: across - line.size / 2, row: -down }, char)
+      if char != ' ' {
+        picture.put(Cell { column: across - line.size / 2, row: -down }, char)
+      }
     }
   }
 

@@ -31,9 +31,8 @@ test "every tip has a letter, which goes on the tip itself if there's bone ahead
 const top_left = Cell { column: -8, row: 5 }
 const bottom_right = Cell { column: 8, row: -5 }
 
-// Returns what a player sees in each cell between those corners.
-fn seen_in(take picture: Picture) -> Map<Cell, Char> {
-  for corner in [top_left, bottom_right] { picture.put(corner, '*') }
+// Returns what a player sees in each cell of a picture that has a star at both of those corners.
+fn seen_in(picture: Picture) -> Map<Cell, Char> {
   var seen = Map<Cell, Char>()
   for down, line in picture.text().lines() {
     for across, char in line.pad_end(19)[2..].char_list() {
@@ -53,6 +52,7 @@ test "wherever a tip is, its letter only covers its stroke if something shows ah
       if not antler.add(stroke) { continue }  // It would start in the middle.
 
       var picture = Picture(antler)
+      for corner in [top_left, bottom_right] { picture.put(corner, '*') }
       var wanted = seen_in(picture)
       ahead = stroke.next(:straight).cell
       labeled = if wanted.get(ahead) == ' ' { ahead } else { stroke.cell }
