@@ -1,5 +1,5 @@
 import ./judge { judge }
-import ./model { Point }
+import ./model { Draft, Point }
 import ./stags { herd }
 
 fn shown(number: Int, line: Str) -> Text {
@@ -179,3 +179,30 @@ test "missed stars are marked and listed, and the others are held" {
 }
 
 expect shown(1, "a = ^^a; b = ^^").contains("their size is 5 and the allowance is 3.")
+
+// What a player would look for in the feedback, to tell which verdict it gives.
+fn telling_words(verdict: Verdict) -> Str {
+  match verdict {
+    :won => "holds up every star"
+    :too_long => "Shorten them"
+    :wrong(_, :crossed) => "marked X"
+    :wrong(_, :mismatched) => "isn't the pair that he shed"
+    :wrong(_, :missed_stars) => "misses the stars"
+  }
+}
+
+// Changing only the last rule lets many of these get past the shed years.
+test "in any year, the feedback names the fault that the judge found" (draft: Draft) {
+  for stag in herd {
+    var bodies = model.bodies_of(stag.habits.text()).filter(body => body != "")
+    bodies[bodies.size - 1] = draft.body()
+    rules = Rules.parse(model.line_of(bodies))
+    verdict = judge(stag, rules)
+    expect outcome(stag, rules, verdict).contains(telling_words(verdict))
+  }
+}
+
+test "a crossing in a stag's last year is reported as one" {
+  text = shown(7, "a = ^^^(<b)^a; b = ^(>c)^b; c = ^c")
+  expect text.starts_with("Year 5 goes wrong: tines cross at ")
+}
