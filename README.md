@@ -46,35 +46,38 @@ you're stuck, and `help` for the other commands. This solves the fourth stag, wh
 ## What's proved
 - **Crossings.** No antler has two strokes that end in one cell or make an X, or one that reaches
   the middle, where its mirror image would meet it. A stroke is refused only if it would do one of
-  those, or would run back along another. Each refused stroke is reported as a crossing, and no
-  other is.
+  those, or would run back along another.
 - **Growth.** src/plan.stet says what rules call for if nothing is in the way: every tip grows once
   a year, and a new tip waits. If that has no crossing, exactly those strokes and tips are grown,
   for the years asked. If it has, growth ends in the first such year, a crossing is reported at a
   cell where the plan has one, and no stroke grows that isn't in the plan.
 - **Winning.** Given the rules' size and the shed pairs, the judge gives a win exactly when the size
-  is within the allowance, no year has a crossing, each shed pair is matched in every cell and each
-  star is touched.
+  is within the allowance, no year up to the stag's last has a crossing, each shed pair is matched
+  in every cell and each star is touched.
 - **The earliest year.** When the judge names a year, that year has the fault that it names, and no
-  earlier year has any. The game's answer begins by naming that year.
+  earlier year has any. The game's answer begins by naming that year. Rules over the allowance are
+  only judged as far as the shed pairs go.
 - **Progress.** Growing marks a stag as solved if the judge gives a win, and nothing marks him
   unless his rules win. He then stays solved. No line changes the rules, hints or win of another
   stag.
 - **Rules.** The symbols after an equals sign are accepted exactly when they're all known, the forks
   are closed, each fork begins with a stroke and each tip ends its tine. They're read as the help
-  says. A rule replaces or erases the one for its own letter, and no other. Rules only change when
-  the answer lists the new ones, so a refused line leaves them as they were.
-- **No crashes.** Every line gets an answer, and no input makes the game panic, short of a tine
-  that's 2^62 cells long. That doesn't cover time, memory or output that can't be written.
+  says. Storing a rule replaces or erases the one for its own letter, and no other. Rules only
+  change when the answer lists the new ones, so a refused line leaves them as they were.
+- **No crashes.** No line sends the game into an endless loop, and no input makes it panic, short of
+  a tine that's 2^62 cells long. That doesn't cover time, memory or output that can't be written.
 
 ## What's only tested
-- In the year of a crossing, that a tine stays stopped and the others finish. That's compared with a
-  separate, plain model on generated rules, as are growth, the stubs and the verdicts.
-- Splitting a line into rules, reading each one's letter, ignoring spaces and capitals, counting the
-  size and listing the rules.
-- That each command does its job. Generated sessions are compared with a plain model.
-- The pictures, and the rest of a verdict's wording. Each stag's puzzle and victory are read back
-  from the text, and every shed pair and star is compared with the model, cell for cell.
+- In the year of a crossing, that a tine stays stopped, the others finish and every crossing is
+  reported, not just one. That's compared with a separate, plain model on generated rules, as are
+  growth, the stubs and the verdicts.
+- Splitting a line into rules, reading each one's letter, ignoring spaces and capitals, storing
+  every rule on the line, counting the size and listing the rules.
+- That each line gets an answer, and each command does its job. Generated sessions are compared with
+  a plain model.
+- The pictures, and the rest of a verdict's wording, including which fault it names. Each stag's
+  puzzle and victory are read back from the text, and every shed pair and star is compared with the
+  model, cell for cell. The help's example is read back and compared with what the game grows.
 - That every stag can be solved, which a script does for all ten in the built program.
-- The exit codes, and that rules of a million strokes get a short answer. A line has no limit, and a
-  longer one takes more memory.
+- The exit codes, and that rules of a million strokes are judged. A line has no limit, and a long
+  enough one can use up the memory.
