@@ -9,6 +9,15 @@ SPEC.md is a short brief, so these were decided without the owner.
 - **Is being too long a year that goes wrong?** No. Rules over the allowance are still compared with
   the shed pairs, so that a player can get them right first and short second. If they match them
   all, the answer is that they're too long, and the later years aren't grown.
+- **May tines cross after the stag's last year?** Yes, since those years are never grown. The
+  Monarch's own habits win in year 5 and would cross in year 6, so a stricter rule would need him
+  redesigned.
+- **Should `year N` show which stars are touched?** It doesn't. Every star is a `*` that covers its
+  cell, so winning and losing antlers can look alike there, and only `grow` tells them apart. It
+  could mark untouched stars with `?`, as `grow` does.
+- **Should a line have a limit?** It has none. Growing a huge rule can take some 200 times its
+  length in memory, so a big enough piped line breaks rule 6 below. A limit would close that, but
+  would also refuse lines that are legal today.
 - **Should progress be saved?** The brief doesn't ask for it, so nothing is. Every stag is open from
   the start.
 
@@ -35,5 +44,7 @@ SPEC.md is a short brief, so these were decided without the owner.
 - A picture shows 36 cells each way from the top of the head, and says so if it leaves any out.
   Everything is judged, whether or not it's shown.
 - Each stag keeps his own rules and hints until the game ends. Once he's solved, he stays solved.
-- The game exits with 0 at `quit` or the end of the input, and with 2 if it's given an argument
-  other than `--help` or can't read its input.
+- A command's number has to follow a plain space, and not a tab.
+- The game exits with 0 at `quit` or the end of the input, with 2 if it's given an operand or an
+  option other than `-h` or `--help`, or can't read its input, and with 101 if it can't write its
+  output. A closed pipe ends it quietly, with 141.
