@@ -2,24 +2,12 @@
 
 ## Open questions
 SPEC.md is a short brief, so these were decided without the owner.
-- **What is it to touch a star?** A tine has to grow into the star's own cell, by the stag's last
-  year. It may grow on past it. Being next to a star doesn't count.
-- **What is it to cross?** Two strokes cross if they end in one cell, or if they make an X between
-  cells. The left antler mirrors the right, so a tine that reaches the middle crosses its twin.
-- **Is being too long a year that goes wrong?** No. Rules over the allowance are still compared with
-  the shed pairs, so that a player can get them right first and short second. If they match them
-  all, the answer is that they're too long, and the later years aren't grown.
-- **May tines cross after the stag's last year?** Yes, since those years are never grown. The
-  Monarch's own habits win in year 5 and would cross in year 6, so a stricter rule would need him
-  redesigned.
 - **Should `year N` show which stars are touched?** It doesn't. Every star is a `*` that covers its
   cell, so winning and losing antlers can look alike there, and only `grow` tells them apart. It
   could mark untouched stars with `?`, as `grow` does.
 - **Should a line have a limit?** It has none. Growing a huge rule can take some 200 times its
   length in memory, so a big enough piped line breaks rule 6 below. A limit would close that, but
   would also refuse lines that are legal today.
-- **Should progress be saved?** The brief doesn't ask for it, so nothing is. Every stag is open from
-  the start.
 
 ## Rules that must always hold
 1. I win with any rules that fit the allowance, match every shed pair cell for cell and touch every
@@ -31,19 +19,28 @@ SPEC.md is a short brief, so these were decided without the owner.
 6. Nothing that I type crashes the game, and a line that's refused leaves my rules as they were.
 
 ## Other rules
+- To touch a star, a tine has to grow into the star's own cell, by the stag's last year. It may grow
+  on past it. Being next to a star doesn't count.
+- Two strokes cross if they end in one cell, or if they make an X between cells. The left antler
+  mirrors the right, so a tine that reaches the middle crosses its twin.
+- Rules over the allowance are compared with the shed pairs, and grown no further. If they match
+  them all, the answer is that they're too long.
+- Years after a stag's last are never judged, so tines that would cross then make no difference.
 - A tip with no rule stays where it is, and grows nothing.
 - A tip is the last thing on its tine, and a fork begins with a stroke.
 - Spaces and capitals in a rule make no difference. Rules that are never used count toward the size.
 - Cells are compared by how they're drawn, as `|`, `/`, `-` or `\`. Tips aren't compared.
 - In a year with several faults, a crossing is reported ahead of a mismatch or a missed star.
 - A tine stops where it would cross, the others finish that year, and nothing grows after it.
-- The stag's head isn't in the way of a tine, and is drawn behind it.
+- The stag's head isn't in the way of a tine, and is drawn behind it. The cell that a stub grows out
+  of is part of the head, so a tine may pass through it.
 - A tip's letter is drawn just ahead of it. If bone, a star, the head or another letter is there, it
   covers the tip's own cell instead, and the left antler still shows that cell.
 - `year N` only works for rules within the allowance, and up to the stag's last year.
 - A picture shows 36 cells each way from the top of the head, and says so if it leaves any out.
   Everything is judged, whether or not it's shown.
 - Each stag keeps his own rules and hints until the game ends. Once he's solved, he stays solved.
+- Nothing is saved. Every stag is open from the start.
 - A command's number has to follow a plain space, and not a tab.
 - The game exits with 0 at `quit` or the end of the input, with 2 if it's given an operand or an
   option other than `-h` or `--help`, or can't read its input, and with 101 if it can't write its
