@@ -169,6 +169,82 @@ test "a year's chart marks a crossing, and the tips of the tines that went on" {
   expect text.contains("\n 3      X   b\n 2   \\ /.\\ /\n 1    | . |\n")
 }
 
+test "a year tells a missed star from a touched one" {
+  near_miss = "a = ^(<b)>^<a; b = ^c; c = ^d; d = <"
+  wanted = drawn([
+    `Your year 5, with a letter at each tip of the right antler:`,
+    "",
+    `                           0    5    10   15   20`,
+    `12                         .    .    .    .   b.  a`,
+    `11   *  |                  .    .    .    c   |. *`,
+    `10    --\   |              .    .    .d   |   /--`,
+    ` 9       \  |   |          .    .    .|   |  / .`,
+    ` 8        --\   |  ? *     .    .* ? .|   /--  .`,
+    ` 7           \  |   |      .    . |  .|  /.    .`,
+    ` 6            --\   |  ? * . * ?. |  ./-- .    .`,
+    ` 5               \  |   |  .  | . |  /    .    .`,
+    ` 4                --\   |  .  | . /--.    .    .`,
+    ` 3                   \  |  .  | ./   .    .    .`,
+    ` 2                    --\  .  /--    .    .    .`,
+    ` 1                       \ . /  .    .    .    .`,
+    `                       <\.---./>`,
+    `                         \o o/`,
+    `                          (_)`,
+    "",
+    `A star is * once it's touched, and ? until then.`,
+  ])
+
+  expect one_year(herd[7], Rules.parse(near_miss), 5) == wanted
+  expect one_year(herd[7], Rules.parse("{near_miss}; d = (<)>"), 5)
+    == wanted.replace("? *", "* *").replace("* ?", "* *")
+}
+
+test "a star is ? until the year that touches it" {
+  text = one_year(herd[7], herd[7].habits, 4)
+  expect text.contains(drawn([
+    `11  ?                     .    .    .    .    . ?`,
+    `10                        .    .    .    b   a.`,
+    ` 9      \  |              .    .    .c   |  / .`,
+    ` 8       --\   |  ? ?     .    .?d? .|   /--  .`,
+    ` 7          \  |   |      .    . |  .|  /.    .`,
+    ` 6           --\   |  * * . * *. |  ./-- .    .`,
+  ]))
+
+  for (year, missed) in [(0, 8), (5, 8), (6, 0)] {
+    parts = one_year(herd[3], herd[3].habits, year).split_text("\n\n").map(part => copy part)
+    expect (parts[1].count("?"), parts[1].count("*")) == (missed, 8 - missed)
+  }
+}
+
+test "where tines cross, a star is touched by the bone that grew before growth stopped" {
+  expect one_year(herd[8], Rules.parse("a = ^^(<<b)^a; b = ^^d; d = (>^)^"), 5) == drawn([
+    `Your tines cross in year 3, at X, and nothing grows after that:`,
+    "",
+    `                     0    5    10   15`,
+    `16  ?                .    .    .    . ?`,
+    `15                   .    .    .    .`,
+    `14                   .    .    .    .`,
+    `13            ?      .    . ?  .    .`,
+    `12               ?   .   ?.  b .    .`,
+    `11          /        .  d .   \. a  .`,
+    `10        \|     /   .   \.    |/   .`,
+    ` 9         \    /   *.*   \    /    .`,
+    ` 8          \  /    |X|   .\  /.    .`,
+    ` 7           \|     /.\   . |/ .    .`,
+    ` 6            \    / . \  . /  .    .`,
+    ` 5             \  /  .  \ ./   .    .`,
+    ` 4              \|   .   |/    .    .`,
+    ` 3               \   .   /.    .    .`,
+    ` 2                \  .  / .    .    .`,
+    ` 1                 \ . /  .    .    .`,
+    `                 <\.---./>`,
+    `                   \o o/`,
+    `                    (_)`,
+    "",
+    `A star is * once it's touched, and ? until then.`,
+  ])
+}
+
 test "missed stars are marked and listed, and the others are held" {
   text = shown(8, "a = ^(<b)>^<a; b = ^b")
   expect text.starts_with("Year 5 goes wrong: every shed pair matches")
