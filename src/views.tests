@@ -245,6 +245,93 @@ test "where tines cross, a star is touched by the bone that grew before growth s
   ])
 }
 
+// Reads the chart in the text by its rulers, and returns what each cell above the head shows.
+fn read_chart(text: Str) -> Map<Point, Char> {
+  lines = text.lines()
+  middle = lines[2].find_bytes("0") else panic("the ruler follows the heading")
+  var seen = Map<Point, Char>()
+  for line in lines[3..] {
+    row = line.first_bytes(2).trim().to_int() else continue
+    for across in 2..line.size { seen[(across - middle, row)] = Char(line[across]) }
+  }
+
+  seen
+}
+
+// Only an X, or the letter of a tip that's in the star's own cell, may cover a star.
+fn expect_true_stars(stag: Stag, bodies: [Text]) {
+  rules = Rules.parse(model.line_of(bodies))
+  leans = stag.stub is :leaning
+  var remains = model.Remains { lines: model.lines_in_year(leans, bodies, 0), tips: [], stops: [] }
+  for year in 0..=stag.last_year {
+    if year > 0 and remains.stops.is_empty() {
+      remains = model.remains_of_year(leans, bodies, year)
+    }
+
+    text = one_year(stag, rules, year)
+    seen = read_chart(text)
+    for star in stag.stars {
+      point: Point = (star.column, star.row)
+      var wanted: Char = if remains.lines.any(line => line.to == point) { '*' } else { '?' }
+      if remains.stops.has(point) { wanted = 'X' }
+      expect seen.get((-star.column, star.row)) == wanted
+
+      right = seen.get(point) else ' '
+      expect right == wanted or (wanted == '*' and remains.tips.has((right, point)))
+    }
+
+    expect text.ends_with("\n\nA star is * once it's touched, and ? until then.")
+  }
+}
+
+test "in each year of each stag's own habits, a star shows whether the model has bone there" {
+  stag = herd[each(0..herd.size)]
+  expect_true_stars(stag, model.bodies_of(stag.habits.text()))
+}
+
+// Changing only the last rule lets many of these get past the shed years, and touch some stars.
+fn habits_ending_in(stag: Stag, last_body: Str) -> List<Text> {
+  var bodies = model.bodies_of(stag.habits.text()).filter(body => body != "")
+  bodies[bodies.size - 1] = last_body
+  bodies
+}
+
+type Number = Int where 1 <= it <= 10
+
+test "in each year of other rules too, a star shows whether the model has bone there" (
+  number: Number,
+  draft: Draft,
+) {
+  stag = herd[number - 1]
+  expect_true_stars(stag, habits_ending_in(stag, draft.body()))
+}
+
+// These three stags' shed pairs don't show all of their last rule, so it's free to miss.
+test "a stag's last year shows a ? exactly where grow says that a star is missed" {
+  stag = herd[each(7, 8, 9)]
+  var misses = 0
+  for first in ["", "^", "<", ">", "(^)", "(<)", "(>)"] {
+    for second in ["", "^", "<", ">", "a", "b", "c"] {
+      rules = Rules.parse(model.line_of(habits_ending_in(stag, first + second)))
+      verdict = judge(stag, rules)
+      if verdict is not :won | :wrong(_, :missed_stars) { continue }
+
+      var listed = List<Point>()
+      for line in outcome(stag, rules, verdict).lines() {
+        where_it_is = line.strip_prefix("  ?  row ") else continue
+        numbers = where_it_is.split_text(", column ").filter_map(part => part.to_int())
+        listed += [(numbers[1], numbers[0]), (-numbers[1], numbers[0])]
+      }
+
+      seen = read_chart(one_year(stag, rules, stag.last_year))
+      expect seen.keys().filter(point => seen[point] == '?').sorted() == listed.sorted()
+      misses += listed.size
+    }
+  }
+
+  expect misses > 0
+}
+
 test "missed stars are marked and listed, and the others are held" {
   text = shown(8, "a = ^(<b)>^<a; b = ^b")
   expect text.starts_with("Year 5 goes wrong: every shed pair matches")
@@ -267,12 +354,9 @@ fn telling_words(verdict: Verdict) -> Str {
   }
 }
 
-// Changing only the last rule lets many of these get past the shed years.
 test "in any year, the feedback names the fault that the judge found" (draft: Draft) {
   for stag in herd {
-    var bodies = model.bodies_of(stag.habits.text()).filter(body => body != "")
-    bodies[bodies.size - 1] = draft.body()
-    rules = Rules.parse(model.line_of(bodies))
+    rules = Rules.parse(model.line_of(habits_ending_in(stag, draft.body())))
     verdict = judge(stag, rules)
     expect outcome(stag, rules, verdict).contains(telling_words(verdict))
   }
