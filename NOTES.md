@@ -2,9 +2,6 @@
 
 ## Open questions
 SPEC.md is a short brief, so these were decided without the owner.
-- **Should `year N` show which stars are touched?** It doesn't. Every star is a `*` that covers its
-  cell, so winning and losing antlers can look alike there, and only `grow` tells them apart. It
-  could mark untouched stars with `?`, as `grow` does.
 - **Should a line have a limit?** It has none. Growing a huge rule can take some 200 times its
   length in memory, so a big enough piped line breaks rule 6 below. A limit would close that, but
   would also refuse lines that are legal today.
@@ -17,6 +14,8 @@ SPEC.md is a short brief, so these were decided without the owner.
 4. Every tip grows once a year, all at once. A new tip waits for the next year.
 5. Every stag can be solved within his allowance.
 6. Nothing that I type crashes the game, and a line that's refused leaves my rules as they were.
+7. With rules that match the shed pairs, fit the allowance and never cross, `year N` for the stag's
+   last year shows a `?` star exactly where `grow` says that I miss one.
 
 ## Other rules
 - To touch a star, a tine has to grow into the star's own cell, by the stag's last year. It may grow
@@ -37,6 +36,9 @@ SPEC.md is a short brief, so these were decided without the owner.
 - A tip's letter is drawn just ahead of it. If bone, a star, the head or another letter is there, it
   covers the tip's own cell instead, and the left antler still shows that cell.
 - `year N` only works for rules within the allowance, and up to the stag's last year.
+- `year N` draws a star as `*` if that picture has bone in its cell, and as `?` if not, on both sides,
+  and a line below says so. Where tines cross, that's the bone that grew before growth stopped. An
+  `X`, or the letter of a tip in the star's own cell, may cover a star.
 - A picture shows 36 cells each way from the top of the head, and says so if it leaves any out.
   Everything is judged, whether or not it's shown.
 - Each stag keeps his own rules and hints until the game ends. Once he's solved, he stays solved.

@@ -78,6 +78,8 @@ you're stuck, and `help` for the other commands. This solves the fourth stag, wh
 - The pictures, and the rest of a verdict's wording, including which fault it names. Each stag's
   puzzle and victory are read back from the text, and every shed pair and star is compared with the
   model, cell for cell. The help's example is read back and compared with what the game grows.
+- Which stars `year N` shows as touched. They're read back, and compared with the model's bone and
+  with the stars that `grow` lists as missed.
 - That every stag can be solved, which a script does for all ten in the built program.
 - The exit codes, and that rules of a million strokes are judged. A line has no limit, and a long
   enough one can use up the memory.

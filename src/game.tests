@@ -131,13 +131,13 @@ test "hints come one at a time, and fit the page" {
 
 test "a year shows the player's own antlers, right or wrong" {
   text = play(["a = >(<)a", "year 1"])
-  expect text.contains("\n 9    * . *\n")
+  expect text.contains("\n 9    ? . ?\n")
   expect text.contains("\n 3   |  .  |a\n 2   \\  .  /\n 1    | . |\n")
 }
 
 test "a tine that hangs beside the head is shown whole, with its letter beyond it" {
   lines = play(["stag 2", "a = >a", "year 3"]).lines().map(line => copy line.trim())
-  expect lines.last_items(3).join("\n") == [`/\.---./\`, `| \o o/ |`, `(_)  a`].join("\n")
+  expect lines.last_items(5)[..3].join("\n") == [`/\.---./\`, `| \o o/ |`, `(_)  a`].join("\n")
 }
 
 test "each of a stag's years can be shown, and no later one" {

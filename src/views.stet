@@ -29,11 +29,17 @@ pub fn puzzle(stag: Stag) -> Text {
   ])
 }
 
+fn under_the_stars(stag: Stag, antler: Antler) -> Picture {
+  var picture = Picture(antler)
+  picture.put_on_both_sides(stag.stars, '*')
+  picture.put_on_both_sides(untouched_stars(stag, antler), '?')
+  picture
+}
+
 // Shows the player's antlers under the stars, without comparing them with a shed pair.
 pub fn one_year(stag: Stag, rules: Rules, year: Int) -> Text {
   growth = grow(stag.stub, rules, year)
-  var picture = Picture(growth.antler)
-  picture.put_on_both_sides(stag.stars, '*')
+  var picture = under_the_stars(stag, growth.antler)
   picture.label_tips(growth.tips)
   picture.put_on_both_sides(growth.crossings, 'X')
   heading = if growth.crossings.is_empty() {
@@ -42,7 +48,7 @@ pub fn one_year(stag: Stag, rules: Rules, year: Int) -> Text {
     "Your tines cross in year {growth.year}, at X, and nothing grows after that:"
   }
 
-  paragraphs([heading, picture.chart()])
+  paragraphs([heading, picture.chart(), "A star is * once it's touched, and ? until then."])
 }
 
 pub fn outcome(stag: Stag, rules: Rules, verdict: Verdict) -> Text {
@@ -130,12 +136,9 @@ fn mismatch(stag: Stag, rules: Rules, year: Int) -> Text {
 fn missed_stars(stag: Stag, rules: Rules, year: Int) -> Text {
   grown = grow(stag.stub, rules, year).antler
   missed = untouched_stars(stag, grown)
-  var picture = Picture(grown)
-  picture.put_on_both_sides(stag.stars, '*')
-  picture.put_on_both_sides(missed, '?')
   paragraphs([
     "Year {year} goes wrong: every shed pair matches, but he misses the stars marked ?.",
-    picture.chart(),
+    under_the_stars(stag, grown).chart(),
     "On the right antler:\n{missed.map(star => "  ?  {place(star)}").join("\n")}",
   ])
 }
