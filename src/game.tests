@@ -92,6 +92,13 @@ test "a stag's number has to be in range, and other commands take none" {
   expect play(["grow 3"]) == "Type grow by itself."
 }
 
+test "a tab can follow a command's name" {
+  expect play(["stag\t2"]).starts_with("--- Stag 2 of 10: The Comb ---")
+  expect play(["look\tx"]) == "Type look by itself."
+  expect play(["stag\t2", "year\t 0"]) == views.one_year(herd[1], Rules.new(), 0)
+  expect play(["stag\t2", "year\t9"]) == "Type year and a number from 0 to 5."
+}
+
 test "only a win marks a stag as solved, and next passes over him" {
   expect not play(["a = ^^", "grow", "a = ^^a; b = ^", "grow", "herd"]).contains("solved")
   expect play(["a = ^^a", "grow", "next", "herd"])
