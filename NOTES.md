@@ -43,7 +43,7 @@ SPEC.md is a short brief, so these were decided without the owner.
   Everything is judged, whether or not it's shown.
 - Each stag keeps his own rules and hints until the game ends. Once he's solved, he stays solved.
 - Nothing is saved. Every stag is open from the start.
-- A command's number has to follow a plain space, and not a tab.
+- In a command, a tab counts as a space.
 - The game exits with 0 at `quit` or the end of the input, with 2 if it's given an operand or an
   option other than `-h` or `--help`, or can't read its input, and with 101 if it can't write its
   output. A closed pipe ends it quietly, with 141.

@@ -73,8 +73,8 @@ you're stuck, and `help` for the other commands. This solves the fourth stag, wh
   growth, the stubs and the verdicts.
 - Splitting a line into rules, reading each one's letter, ignoring spaces and capitals, storing
   every rule on the line, counting the size and listing the rules.
-- That each line gets an answer, and each command does its job. Generated sessions are compared with
-  a plain model.
+- That each line gets an answer, and each command does its job, with tabs or spaces. Generated
+  sessions are compared with a plain model.
 - The pictures, and the rest of a verdict's wording, including which fault it names. Each stag's
   puzzle and victory are read back from the text, and every shed pair and star is compared with the
   model, cell for cell. The help's example is read back and compared with what the game grows.

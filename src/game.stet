@@ -68,7 +68,8 @@ pub fn Game.answer(edit self, line: Str) -> Text {
     or every index, attempt in @attempts { attempt.rules == (old @attempts)[index].rules }
 
   if line.contains("=") { return @write_rules(line) }
-  (word, rest) = line.trim().cut(' ')
+  spaced = line.replace("\t", " ")
+  (word, rest) = spaced.trim().cut(' ')
   command = Command.from_name(word.lower_ascii())
     else return "That's neither a rule, such as a = ^a, nor a command. Type help to list them."
   if rest is not none and not command.takes_number { return "Type {command.name} by itself." }
