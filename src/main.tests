@@ -1,5 +1,5 @@
 // These tests run the real main on a simulated machine.
-import server/scenarios { becomes_true, run_command, start_command }
+import server/scenarios { CommandResult, becomes_true, run_command, start_command }
 
 test "each line is answered before the next is typed" with scenarios {
   scenarios.run(main, autostart: false, () => {
@@ -23,6 +23,30 @@ test "blank lines, CR LF and a missing last newline make no difference" with sce
     plain = run_command("", input: "a = ^^a\ngrow\n")
     expect plain.stdout.contains("holds up every star")
     expect run_command("", input: "\r\na = ^^a\r\n  \ngrow") == plain
+  })
+}
+
+const refusal = "That line is too long. The most is 1000 bytes.\nYour rules haven't changed."
+
+// Plays the input to its end, and expects the welcome and then just these answers.
+fn expect_answers(input: [u8], answers: [Text]) {
+  stdout = "{([Game.new().welcome()] + answers).join("\n\n\n")}\n\n"
+  expect run_command("", input: input) == CommandResult { stdout }
+}
+
+test "a line of 1000 bytes is carried out, and one of 1001 is refused" with scenarios {
+  scenarios.run(main, autostart: false, () => {
+    listed = "a = ^^a    (size 3 of 3)"
+    input = "a = ^^{" ".repeat(993)}a\r\na = ^{" ".repeat(995)}a\nrules\n"
+    expect_answers(input, [listed, refusal, listed])
+  })
+}
+
+test "a long line is refused once, even if it's blank or has no ending" with scenarios {
+  scenarios.run(main, autostart: false, () => {
+    listed = "a = ^^a    (size 3 of 3)"
+    input = "a = ^^a\n{" ".repeat(1001)}clear\n{" ".repeat(1200)}\nrules\n{"a=^a;".repeat(400)}"
+    expect_answers(input, [listed, refusal, refusal, listed, refusal])
   })
 }
 
