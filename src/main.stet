@@ -14,6 +14,11 @@ Options is cli.Cli
 fn main() -> u8 {
   claim never panics except [off_the_grid]
 
+  // The game is never given more than 1000 bytes to carry out.
+  claim before Game.answer(_, text) {
+    any typed: List<u8> { typed.size <= 1000 and text == typed.utf8_lossy() }
+  }
+
   _ = cli.read<Options>("antlers") catch error { return cli.report(error) }
   var session = Game.new(), input = io.stdin()
   Console.print("{session.welcome()}\n")
