@@ -1,10 +1,8 @@
 # Notes
 
 ## Open questions
-SPEC.md is a short brief, so these were decided without the owner.
-- **Should a line have a limit?** It has none. Growing a huge rule can take some 200 times its
-  length in memory, so a big enough piped line breaks rule 6 below. A limit would close that, but
-  would also refuse lines that are legal today.
+- **Does a byte-order mark count toward the first line's 1000 bytes?** The ticket doesn't say. It
+  doesn't count, since one at the very start of the input is dropped as no part of any line.
 
 ## Rules that must always hold
 1. I win with any rules that fit the allowance, match every shed pair cell for cell and touch every
@@ -13,7 +11,8 @@ SPEC.md is a short brief, so these were decided without the owner.
 3. When a year goes wrong, I'm shown the earliest one.
 4. Every tip grows once a year, all at once. A new tip waits for the next year.
 5. Every stag can be solved within his allowance.
-6. Nothing that I type crashes the game, and a line that's refused leaves my rules as they were.
+6. No line, however long, crashes the game. No part of a refused line is ever carried out, so it
+   leaves my rules as they were.
 7. With rules that match the shed pairs, fit the allowance and never cross, `year N` for the stag's
    last year shows a `?` star exactly where `grow` says that I miss one.
 
@@ -43,6 +42,8 @@ SPEC.md is a short brief, so these were decided without the owner.
   Everything is judged, whether or not it's shown.
 - Each stag keeps his own rules and hints until the game ends. Once he's solved, he stays solved.
 - Nothing is saved. Every stag is open from the start.
+- A line that's too long is refused whatever it holds, even if it's all blanks or has no ending. It's
+  answered once, when it ends. The memory used doesn't grow with its length.
 - In a command, a tab counts as a space.
 - The game exits with 0 at `quit` or the end of the input, with 2 if it's given an operand or an
   option other than `-h` or `--help`, or can't read its input, and with 101 if it can't write its

@@ -25,7 +25,8 @@ pairs that he has shed, and write short rules that grow them again and go on to 
     stet build && tmp/main
 
 The game reads and prints whole lines, and explains itself when it starts. There are ten stags. The
-last three have a habit that no shed pair shows, which you have to read from the stars.
+last three have a habit that no shed pair shows, which you have to read from the stars. A line may
+have 1000 bytes, not counting its LF or CR LF. A longer one is refused whole, and the game goes on.
 
 A rule says what one kind of tip becomes in a year. The right antler starts with one tip, `a`, and
 the left mirrors it.
@@ -64,6 +65,7 @@ you're stuck, and `help` for the other commands. This solves the fourth stag, wh
   are closed, each fork begins with a stroke and each tip ends its tine. They're read as the help
   says. Storing a rule replaces or erases the one for its own letter, and no other. Rules only
   change when the answer lists the new ones, so a refused line leaves them as they were.
+- **Long lines.** The game never carries out more than 1000 bytes as a line.
 - **No crashes.** No line sends the game into an endless loop, and no input makes it panic, short of
   a tine that's 2^62 cells long. That doesn't cover time, memory or output that can't be written.
 
@@ -81,5 +83,7 @@ you're stuck, and `help` for the other commands. This solves the fourth stag, wh
 - Which stars `year N` shows as touched. They're read back, and compared with the model's bone and
   with the stars that `grow` lists as missed.
 - That every stag can be solved, which a script does for all ten in the built program.
-- The exit codes, and that rules of a million strokes are judged. A line has no limit, and a long
-  enough one can use up the memory.
+- That a line within the limit is read whole, and that a longer one is refused once, with no part of
+  it carried out. Generated input is compared with a plain model, and a script sends a 100 MB line.
+  Memory was measured by hand: a 5 GB line took under 1 MB, as a short one does.
+- The exit codes, and that the largest rules that can be typed are judged.

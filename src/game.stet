@@ -106,11 +106,10 @@ fn help() -> Text {
   text
 }
 
-fn Game.write_rules(edit self, line: Str) -> Text {
-  @attempts[@current].rules.write(line) catch problem {
-    return "{problem.message}\nYour rules haven't changed."
-  }
+pub fn refusal(reason: Str) -> Text { "{reason}\nYour rules haven't changed." }
 
+fn Game.write_rules(edit self, line: Str) -> Text {
+  @attempts[@current].rules.write(line) catch problem { return refusal(problem.message) }
   @listed_rules()
 }
 

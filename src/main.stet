@@ -3,13 +3,17 @@
 // Plays Antlers for the Sky, a line at a time, on standard input and output.
 import cli
 import io
-import ./game { Game }
+import streams { LineTooLong }
+import ./game { Game, refusal }
 import ./grid { off_the_grid }
+import ./input { Input, max_line_bytes }
 
 // A puzzle about how antlers branch. It explains itself when it starts.
 data Options {}
 
 Options is cli.Cli
+
+fn say(answer: Str) { Console.print("\n{answer}\n") }
 
 fn main() -> u8 {
   claim never panics except [off_the_grid]
@@ -20,13 +24,21 @@ fn main() -> u8 {
   }
 
   _ = cli.read<Options>("antlers") catch error { return cli.report(error) }
-  var session = Game.new(), input = io.stdin()
+  var session = Game.new(), input = Input.new()
   Console.print("{session.welcome()}\n")
   while not session.is_over {
-    next = input.read_line() catch error { return io.report(2, "antlers: {error}") }
-    bytes = next else break
-    line = bytes.utf8_lossy()
-    if not line.is_blank() { Console.print("\n{session.answer(line)}\n") }
+    next = input.read_line() catch error {
+      match error {
+        io.Error(problem) => return io.report(2, "antlers: {problem}")
+        LineTooLong(_) => {
+          say(refusal("That line is too long. The most is {max_line_bytes} bytes."))
+          continue
+        }
+      }
+    }
+
+    line = next else break
+    if not line.is_blank() { say(session.answer(line)) }
   }
 
   0

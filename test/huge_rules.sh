@@ -1,21 +1,33 @@
 #!/bin/sh
-# A line has no limit on its length, so this gives the built program rules of a million strokes.
+# Gives the built program the largest rules that fit on lines of 1000 bytes, and far longer lines.
 set -eu
 
-million() { yes "$1" | head -n 1000000 | tr -d '\n'; }
+repeat() { yes "$2" | head -n "$1" | tr -d '\n'; }
 
-# Grows the rules on standard input, and checks that the answer has the text and is short.
+# Grows the rules on standard input, and checks that the answer has the text and is short, and that
+# the given number of lines were refused for their length.
 expect_answer() {
   { cat; printf '\ngrow\nyear 4\n'; } | "$PROGRAM" > out
   grep -qF -- "$1" out || { echo "expected '$1'"; exit 1; }
   test "$(wc -l < out)" -lt 200
+  test "$(grep -c 'line is too long' out)" = "${2:-0}" || { echo "wrong refusals for '$1'"; exit 1; }
 }
 
-{ printf 'a = >'; million '^'; } | expect_answer 'out of the picture'
-{ printf 'a = '; million '(^'; million ')'; } | expect_answer 'Year 1 goes wrong'
-{ printf 'a = '; million '(<a)'; } | expect_answer 'tines cross'
-million 'a = ^^a;' | expect_answer 'holds up every star'
+{ printf 'a=>'; repeat 997 '^'; } | expect_answer 'out of the picture'
+{ printf 'a=^^'; repeat 332 '(^'; repeat 332 ')'; } | expect_answer 'Year 1 goes wrong'
+{ printf 'a=^^'; repeat 249 '(<a)'; } | expect_answer 'tines cross'
+repeat 166 'a=^^a;' | expect_answer 'holds up every star'
 
-# These match the shed pairs. Growing them to the last year would take a million million cells.
-{ printf 'a = ^^b; b = ^^c; c = '; million '^(>d)'; printf '; d = '; million '^'; } \
-  | expect_answer 'Shorten them, and he can grow on'
+# These match the shed pairs, and have a full line for each other letter. They're grown no further.
+{
+  printf 'a=^^b; b=^^c\nc=^^^'
+  repeat 199 '^(>d)'
+  for letter in d e f g h i j k l m n o p q r s t u v w x y z; do
+    printf '\n%s=' "$letter"
+    repeat 998 '^'
+  done
+} | expect_answer 'Shorten them, and he can grow on'
+
+# Neither end of a 100 MB line is carried out, so the rule before it still wins.
+{ printf 'a = ^^a\na = >'; head -c 100000000 /dev/zero | tr '\0' '^'; printf '; b = ^'; } \
+  | expect_answer 'holds up every star' 1
