@@ -35,15 +35,15 @@
 - A tip's letter is drawn just ahead of it. If bone, a star, the head or another letter is there, it
   covers the tip's own cell instead, and the left antler still shows that cell.
 - `year N` only works for rules within the allowance, and up to the stag's last year.
-- `year N` draws a star as `*` if that picture has bone in its cell, and as `?` if not, on both sides,
-  and a line below says so. Where tines cross, that's the bone that grew before growth stopped. An
-  `X`, or the letter of a tip in the star's own cell, may cover a star.
+- `year N` draws a star as `*` if that picture has bone in its cell, and as `?` if not, on both
+  sides, and a line below says so. Where tines cross, that's the bone that grew before growth
+  stopped. An `X`, or the letter of a tip in the star's own cell, may cover a star.
 - A picture shows 36 cells each way from the top of the head, and says so if it leaves any out.
   Everything is judged, whether or not it's shown.
 - Each stag keeps his own rules and hints until the game ends. Once he's solved, he stays solved.
 - Nothing is saved. Every stag is open from the start.
-- A line that's too long is refused whatever it holds, even if it's all blanks or has no ending. It's
-  answered once, when it ends. The memory used doesn't grow with its length.
+- A line that's too long is refused whatever it holds, even if it's all blanks or has no ending.
+  It's answered once, when it ends. The memory used doesn't grow with its length.
 - In a command, a tab counts as a space.
 - The game exits with 0 at `quit` or the end of the input, with 2 if it's given an operand or an
   option other than `-h` or `--help`, or can't read its input, and with 101 if it can't write its

@@ -66,8 +66,9 @@ you're stuck, and `help` for the other commands. This solves the fourth stag, wh
   says. Storing a rule replaces or erases the one for its own letter, and no other. Rules only
   change when the answer lists the new ones, so a refused line leaves them as they were.
 - **Long lines.** The game never carries out more than 1000 bytes as a line.
-- **No crashes.** No line sends the game into an endless loop, and no input makes it panic, short of
-  a tine that's 2^62 cells long. That doesn't cover time, memory or output that can't be written.
+- **No crashes.** Once a line is read, it can't send the game into an endless loop. No input makes
+  the game panic, short of a tine that's 2^62 cells long. That doesn't cover time, memory or output
+  that can't be written.
 
 ## What's only tested
 - In the year of a crossing, that a tine stays stopped, the others finish and every crossing is
