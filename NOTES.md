@@ -1,8 +1,10 @@
 # Notes
 
 ## Open questions
-- **Does a byte-order mark count toward the first line's 1000 bytes?** The ticket doesn't say. It
-  doesn't count, since one at the very start of the input is dropped as no part of any line.
+- **Is a line such as `meet abc=` or `make = ^a` a command or a rule?** Any other line with `=` is
+  read as rules. If its first word is `make`, `meet` or `wild`, it gets that command's refusal,
+  since the ticket gives those for anything that's wrong after the word.
+- **What's a blank in a name?** A space or a tab. Any other white space inside a name is refused.
 
 ## Rules that must always hold
 1. I win with any rules that fit the allowance, match every shed pair cell for cell and touch every
@@ -10,11 +12,15 @@
 2. Tines never cross, and I'm never told that they do when they don't.
 3. When a year goes wrong, I'm shown the earliest one.
 4. Every tip grows once a year, all at once. A new tip waits for the next year.
-5. Every stag can be solved within his allowance.
+5. Every stag can be solved within his allowance. That goes for each one who joins the herd,
+   whatever code I type.
 6. No line, however long, crashes the game. No part of a refused line is ever carried out, so it
    leaves my rules as they were.
 7. With rules that match the shed pairs, fit the allowance and never cross, `year N` for the stag's
    last year shows a `?` star exactly where `grow` says that I miss one.
+8. A code that `make` prints gives exactly that stag, in anybody's game. `wild N` gives the same
+   stag in every game.
+9. A refused `meet` or `wild` changes nothing, and `make` never changes anything.
 
 ## Other rules
 - To touch a star, a tine has to grow into the star's own cell, by the stag's last year. It may grow
@@ -42,6 +48,25 @@
   Everything is judged, whether or not it's shown.
 - Each stag keeps his own rules and hints until the game ends. Once he's solved, he stays solved.
 - Nothing is saved. Every stag is open from the start.
+- `make` takes habits of size 1 to 30, whatever the current allowance, and their size is the new
+  stag's allowance. It refuses, in this order: a mistake after `make`, the wrong size, the earliest
+  year in which tines cross or leave the sky (rows and columns 1 to 36), and a stag who grows
+  nothing after his shed years. A year that both crosses and leaves is reported as a crossing.
+- A made stag's stars come from the n cells of his last right antler that grew after his shed years
+  and that no stroke grows on from. Sorted by row and then column, and numbered from 0, they're
+  numbers k×(n−1)/6, rounded down, for k from 0 to 6, without repeats.
+- A code is text such as `leaning 3 5 The Thorn:a=^(<b)^a;b=^b`, with the rules in alphabetical
+  order, and then its CRC-32, high byte first, all in lower-case base32 with no padding. `meet`
+  takes only what `make` could have printed, though it may be typed in capitals.
+- A new stag joins the end of the herd, unsolved and with no rules or hints. Meeting his code again
+  goes back to him, even if the herd is full. Stags with different codes are different stags, even
+  if they share a name, and no code gives one of the first ten.
+- A wild stag is one that `make` could have made, so his code meets the same stag. He has 3 or 4
+  shed years, at least 3 stars, and 2 to 4 rules of size 14 at most, each first used before his last
+  shed year. The first 1000 have at least 900 different last shed pairs, which look like antlers.
+- A number in a command may have a `+` or leading zeros, so `wild 007` meets Wild 7.
+- Capitals matter only in a name.
+- A byte-order mark at the very start of the input doesn't count toward the first line's length.
 - A line that's too long is refused whatever it holds, even if it's all blanks or has no ending.
   It's answered once, when it ends. The memory used doesn't grow with its length.
 - In a command, a tab counts as a space.
