@@ -61,6 +61,12 @@ fn Antler.has_stroke(self, from: Cell, to: Cell) -> Bool {
   @bone.get(to) is some(heading) and Stroke { cell: to, heading }.start() == from
 }
 
+// Returns the cells that no stroke grows on from.
+pub fn Antler.ends(self) -> List<Cell> {
+  starts = Set.of(@bone.map((cell, heading) => Stroke { cell, heading }.start()))
+  @bone.keys().filter(cell => not starts.has(cell))
+}
+
 // Returns what a drawing of the antler shows in the cell.
 pub fn Antler.mark_at(self, cell: Cell) -> Char? {
   claim result == match @bone.get(cell) {

@@ -164,3 +164,33 @@ pub fn drawing(lines: [Line]) -> Map<Point, Char> {
     (line.to, if dx == 0 { '|' } else if dy == 0 { '-' } else if dx == dy { '/' } else { '\\' })
   })
 }
+
+// What comes of `make`, in the ticket's words: the stars, or the first reason to refuse.
+pub type Made = stars(List<Point>) | wrong_size | crosses(Int) | leaves(Int) | grows_nothing
+
+pub fn made(leans: Bool, bodies: [Text], shed_years: Int, last_year: Int) -> Made {
+  size = bodies.sum(body => body.size - body.count("(") - body.count(")"))
+  if size < 1 or size > 30 { return :wrong_size }
+  for year in 1..=last_year {
+    lines = lines_in_year(leans, bodies, year)
+    if has_crossing(lines) { return :crosses(year) }
+    if lines.any(line => line.to is not (1..=36, 1..=36)) { return :leaves(year) }
+  }
+
+  shed = lines_in_year(leans, bodies, shed_years)
+  last = lines_in_year(leans, bodies, last_year)
+  if last.size == shed.size { return :grows_nothing }
+
+  var ends = List<Point>()
+  for line in last {
+    if not shed.has(line) and last.all(other => other.from != line.to) { ends.push(line.to) }
+  }
+
+  ends.sort_by(((column, row)) => 100 * row + column)
+  var stars = List<Point>()
+  for number, end in ends {
+    if [0, 1, 2, 3, 4, 5, 6].any(k => k * (ends.size - 1) / 6 == number) { stars.push(end) }
+  }
+
+  :stars(stars)
+}
