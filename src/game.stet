@@ -1,4 +1,5 @@
 // A session of the game, which answers each line that the player types. It uses no ports.
+import ./design { Design, max_last_year, max_name_size }
 import ./judge { judge }
 import ./rules { Rules }
 import ./stags { Stag, herd }
@@ -7,23 +8,23 @@ import ./views
 const how_to_play: Str = embed "help.txt"
 const finale = "The whole herd stands under the sky, and not one star is left to fall."
 
-table Command | takes_number: Bool | purpose: Str {
-  grow        | false              | "try your rules, year after year"
-  year        | true               | "show your antlers in year N, with their tips"
-  look        | false              | "show the shed pairs and the stars again"
-  rules       | false              | "list your rules"
-  clear       | false              | "erase all your rules"
-  hint        | false              | "get a hint, and then another"
-  herd        | false              | "list the stags"
-  stag        | true               | "go to stag N"
-  next        | false              | "go to the next stag that isn't solved"
-  help        | false              | "explain the game"
-  quit        | false              | "leave"
+// `operand` is what the help shows after the command. It's empty if the command takes nothing.
+table Command | operand: Str | purpose: Str {
+  grow        | ""           | "try your rules, year after year"
+  year        | "N"          | "show your antlers in year N, with their tips"
+  look        | ""           | "show the shed pairs and the stars again"
+  rules       | ""           | "list your rules"
+  clear       | ""           | "erase all your rules"
+  hint        | ""           | "get a hint, and then another"
+  herd        | ""           | "list the stags"
+  stag        | "N"          | "go to stag N"
+  next        | ""           | "go to the next stag that isn't solved"
+  make        | "..."        | "make a stag from your rules, as in make leaning 3 5 The Thorn"
+  help        | ""           | "explain the game"
+  quit        | ""           | "leave"
 }
 
-fn Command.usage(self) -> Text {
-  if @takes_number { "{@name} N" } else { @name }
-}
+fn Command.usage(self) -> Text { "{@name} {@operand}" }
 
 // What the player has done with one stag.
 type Attempt { rules: Rules, hints_seen: Size = 0, is_solved: Bool = false }
@@ -67,13 +68,17 @@ pub fn Game.answer(edit self, line: Str) -> Text {
   claim result == @listed_rules()
     or every index, attempt in @attempts { attempt.rules == (old @attempts)[index].rules }
 
-  if line.contains("=") { return @write_rules(line) }
   spaced = line.replace("\t", " ")
   (word, rest) = spaced.trim().cut(' ')
-  command = Command.from_name(word.lower_ascii())
+  named = Command.from_name(word.lower_ascii())
+
+  // An equals sign after make is a mistake in that command, and not in a rule.
+  if line.contains("=") and named is not some(:make) { return @write_rules(line) }
+  command = named
     else return "That's neither a rule, such as a = ^a, nor a command. Type help to list them."
-  if rest is not none and not command.takes_number { return "Type {command.name} by itself." }
-  number = rest?.trim().to_int()
+  if rest is not none and command.operand == "" { return "Type {command.name} by itself." }
+  operand = (rest else "").trim()
+  number = operand.to_int()
 
   match command {
     :grow => @grow()
@@ -88,6 +93,7 @@ pub fn Game.answer(edit self, line: Str) -> Text {
     :herd => @listed_herd()
     :stag => @visit(number)
     :next => @visit_next()
+    :make => @make(operand)
     :help => help()
     :quit => {
       @is_over = true
@@ -200,4 +206,12 @@ fn Game.next_unsolved(self) -> Int? {
 fn Game.visit_next(edit self) -> Text {
   index = @next_unsolved() else return finale
   @visit(index + 1)
+}
+
+fn Game.make(self, words: Str) -> Text {
+  design = Design.parse(words, @attempt().rules)
+    else return "Type make, upright or leaning, his shed years, a later last year up to {max_last_year},"
+      + "\nand a name of up to {max_name_size} letters, digits and spaces."
+
+  views.invitation(design.stag()) catch flaw { views.rejection(design, flaw) }
 }

@@ -1,7 +1,9 @@
 // What the player is shown of a stag, and of the antlers that their rules grow.
 import ./antler { Antler }
+import ./code
+import ./design { Design, Flaw, max_habits_size, sky_size }
 import ./grid { Cell }
-import ./growth { grow }
+import ./growth { Stub, grow }
 import ./judge { Verdict, untouched_stars }
 import ./picture { Panel, Picture, gallery }
 import ./rules { Rules }
@@ -56,7 +58,7 @@ pub fn outcome(stag: Stag, rules: Rules, verdict: Verdict) -> Text {
 
   match verdict {
     :won => victory(stag, rules)
-    :wrong(year, :crossed) => crossing(stag, rules, year)
+    :wrong(year, :crossed) => crossing(stag.stub, rules, year)
     :wrong(year, :mismatched) => mismatch(stag, rules, year)
     :wrong(year, :missed_stars) => missed_stars(stag, rules, year)
     :too_long => "Your rules match every shed pair, but their size is {rules.size()} and the "
@@ -64,32 +66,54 @@ pub fn outcome(stag: Stag, rules: Rules, verdict: Verdict) -> Text {
   }
 }
 
-fn victory(stag: Stag, rules: Rules) -> Text {
+// Shows a stag that the player has made, and how to pass him on.
+pub fn invitation(stag: Stag) -> Text {
+  paragraphs([
+    winning_picture(stag, stag.habits),
+    "To meet {stag.name}, type:\nmeet {code.encode(stag)}",
+  ])
+}
+
+pub fn rejection(design: Design, flaw: Flaw) -> Text {
+  match flaw {
+    :wrong_size => "His habits need a size from 1 to {max_habits_size}."
+    :crosses(year) => crossing(design.stub, design.habits, year)
+    :leaves_the_sky(year) =>
+      "Year {year} goes wrong: he leaves the sky, rows and columns 1 to {sky_size}."
+    :grows_nothing => "He grows nothing after year {design.shed_years}."
+  }
+}
+
+fn winning_picture(stag: Stag, rules: Rules) -> Text {
   var picture = Picture(grow(stag.stub, rules, stag.last_year).antler)
   picture.put_on_both_sides(stag.stars, '*')
+  picture.text()
+}
+
+fn victory(stag: Stag, rules: Rules) -> Text {
   paragraphs([
-    picture.text(),
+    winning_picture(stag, rules),
     "Year {stag.last_year}. {stag.name} lifts his head, and holds up every star.",
   ])
 }
 
 // Shows the tips that the year grew from, since the fault is in a rule for one of them.
-fn year_before(stag: Stag, rules: Rules, year: Int) -> Panel {
-  growth = grow(stag.stub, rules, year - 1)
+fn year_before(stub: Stub, rules: Rules, year: Int) -> Panel {
+  growth = grow(stub, rules, year - 1)
   var picture = Picture(growth.antler)
   picture.label_tips(growth.tips)
   Panel { caption: "your year {year - 1}", picture }
 }
 
-fn crossing(stag: Stag, rules: Rules, year: Int) -> Text {
-  growth = grow(stag.stub, rules, year)
+fn crossing(stub: Stub, rules: Rules, year: Int) -> Text {
+  growth = grow(stub, rules, year)
   var picture = Picture(growth.antler)
   picture.put_on_both_sides(growth.crossings, 'X')
   first = growth.crossings[0]
   what = if first.column == 0 { "the two antlers meet" } else { "tines cross" }
   paragraphs([
     "Year {year} goes wrong: {what} at {place(first)}, marked X.",
-    gallery([year_before(stag, rules, year), Panel { caption: "your year {year}", picture }]),
+    gallery([year_before(stub, rules, year), Panel { caption: "your year {year}", picture }]),
   ])
 }
 
@@ -125,7 +149,7 @@ fn mismatch(stag: Stag, rules: Rules, year: Int) -> Text {
   paragraphs([
     "Year {year} goes wrong: that isn't the pair that he shed.",
     gallery([
-      year_before(stag, rules, year),
+      year_before(stag.stub, rules, year),
       Panel { caption: "your year {year}", picture },
       Panel { caption: "his year {year}", picture: Picture(shed) },
     ]),
