@@ -2,7 +2,7 @@
 import ./design { Design, max_last_year, max_name_size }
 import ./judge { judge }
 import ./rules { Rules }
-import ./stags { Stag, herd }
+import ./stags { Stag }
 import ./views
 
 const how_to_play: Str = embed "help.txt"
@@ -30,15 +30,20 @@ fn Command.usage(self) -> Text { "{@name} {@operand}" }
 type Attempt { rules: Rules, hints_seen: Size = 0, is_solved: Bool = false }
 
 // There's an attempt for each stag of the herd, and `current` is a position in both.
-pub type Game { attempts: List<Attempt>, current: Int = 0, pub readonly is_over: Bool = false }
-  claim @attempts.size == herd.size and 0 <= @current < herd.size
-  claim every index, attempt in @attempts { attempt.hints_seen <= herd[index].hints.size }
+pub type Game {
+  herd: List<Stag>,
+  attempts: List<Attempt>,
+  current: Int = 0,
+  pub readonly is_over: Bool = false,
+}
+  claim @attempts.size == @herd.size and 0 <= @current < @herd.size
+  claim every index, attempt in @attempts { attempt.hints_seen <= @herd[index].hints.size }
   claim every method { is_fair_change(old self, self) }
 
 // Only the stag that the player is with is affected. He's only marked as solved when his rules
 // win, and then he stays solved.
 spec fn is_fair_change(before: Game, after: Game) -> Bool {
-  every index, stag in herd {
+  identical(after.herd, before.herd) and every index, stag in before.herd {
     was = before.attempts[index]
     now = after.attempts[index]
     (index == before.current or identical(now, was))
@@ -49,10 +54,10 @@ spec fn is_fair_change(before: Game, after: Game) -> Bool {
 pub fn Game.new() -> Game {
   claim every attempt in result.attempts { not attempt.is_solved }
 
-  Game { attempts: List.filled(herd.size, Attempt { rules: Rules.new() }) }
+  Game { herd: stags.herd, attempts: List.filled(stags.herd.size, Attempt { rules: Rules.new() }) }
 }
 
-fn Game.stag(self) -> read Stag { herd[@current] }
+fn Game.stag(self) -> read Stag { @herd[@current] }
 
 fn Game.attempt(self) -> read Attempt { @attempts[@current] }
 
@@ -128,7 +133,7 @@ fn Game.listed_rules(self) -> Text {
 }
 
 fn Game.look(self) -> Text {
-  "--- Stag {@current + 1} of {herd.size}: {@stag().name} ---\n\n{views.puzzle(@stag())}"
+  "--- Stag {@current + 1} of {@herd.size}: {@stag().name} ---\n\n{views.puzzle(@stag())}"
 }
 
 fn Game.grow(edit self) -> Text {
@@ -161,7 +166,7 @@ fn Game.show_year(self, number: Int?) -> Text {
 }
 
 fn Game.give_hint(edit self) -> Text {
-  hints = herd[@current].hints
+  hints = @herd[@current].hints
   edit attempt = @attempts[@current]
   if attempt.hints_seen < hints.size { attempt.hints_seen += 1 }
   List.filled_by(attempt.hints_seen, index => "{index + 1}/{hints.size} {hints[index]}").join("\n")
@@ -169,7 +174,7 @@ fn Game.give_hint(edit self) -> Text {
 
 fn Game.listed_herd(self) -> Text {
   var lines = List<Text>()
-  for index, stag in herd {
+  for index, stag in @herd {
     pointer = if index == @current { ">" } else { " " }
     star = if @attempts[index].is_solved { "  * solved" } else { "" }
     lines.push("{pointer}{"{index + 1}".pad_start(3)}  {stag.name}{star}")
@@ -179,24 +184,24 @@ fn Game.listed_herd(self) -> Text {
 }
 
 fn Game.visit(edit self, number: Int?) -> Text {
-  if number is some(chosen) and 1 <= chosen <= herd.size {
+  if number is some(chosen) and 1 <= chosen <= @herd.size {
     @current = chosen - 1
     return if @attempt().rules.size() == 0 { @look() } else { "{@look()}\n{@listed_rules()}" }
   }
 
-  "Type stag and a number from 1 to {herd.size}."
+  "Type stag and a number from 1 to {@herd.size}."
 }
 
 // Searches from the stag after this one, around the herd and back to him.
 fn Game.next_unsolved(self) -> Int? {
   claim if result is some(index) {
-    0 <= index < herd.size and not @attempts[index].is_solved
+    0 <= index < @herd.size and not @attempts[index].is_solved
   } else {
     every attempt in @attempts { attempt.is_solved }
   }
 
-  for step in 1..=herd.size {
-    index = (@current + step) % herd.size
+  for step in 1..=@herd.size {
+    index = (@current + step) % @herd.size
     if not @attempts[index].is_solved { return index }
   }
 

@@ -1,5 +1,6 @@
 import ./growth { grow }
 import ./model { Draft, Point }
+import ./stags { herd }
 
 // Returns the answer to the last line.
 fn play(lines: [Str]) -> Text {
