@@ -1,4 +1,5 @@
 // A session of the game, which answers each line that the player types. It uses no ports.
+import ./code
 import ./design { Design, max_last_year, max_name_size }
 import ./judge { judge }
 import ./rules { Rules }
@@ -7,6 +8,7 @@ import ./views
 
 const how_to_play: Str = embed "help.txt"
 const finale = "The whole herd stands under the sky, and not one star is left to fall."
+const max_herd_size = 99
 
 // `operand` is what the help shows after the command. It's empty if the command takes nothing.
 table Command | operand: Str | purpose: Str {
@@ -20,6 +22,7 @@ table Command | operand: Str | purpose: Str {
   stag        | "N"          | "go to stag N"
   next        | ""           | "go to the next stag that isn't solved"
   make        | "..."        | "make a stag from your rules, as in make leaning 3 5 The Thorn"
+  meet        | "CODE"       | "meet a stag that somebody made"
   help        | ""           | "explain the game"
   quit        | ""           | "leave"
 }
@@ -41,12 +44,18 @@ pub type Game {
   claim every method { is_fair_change(old self, self) }
 
 // Only the stag that the player is with is affected. He's only marked as solved when his rules
-// win, and then he stays solved.
+// win, and then he stays solved. A new stag joins at the end, with nothing done yet.
 spec fn is_fair_change(before: Game, after: Game) -> Bool {
-  identical(after.herd, before.herd) and every index, stag in before.herd {
+  if after.herd.size < before.herd.size { return false }
+  are_newcomers_fresh = every attempt in after.attempts[before.herd.size..] {
+    attempt == Attempt { rules: Rules.new() }
+  }
+
+  are_newcomers_fresh and every index, stag in before.herd {
     was = before.attempts[index]
     now = after.attempts[index]
-    (index == before.current or identical(now, was))
+    identical(after.herd[index], stag)
+      and (index == before.current or identical(now, was))
       and (now.is_solved == was.is_solved or (now.is_solved and judge(stag, now.rules) is :won))
   }
 }
@@ -77,8 +86,8 @@ pub fn Game.answer(edit self, line: Str) -> Text {
   (word, rest) = spaced.trim().cut(' ')
   named = Command.from_name(word.lower_ascii())
 
-  // An equals sign after make is a mistake in that command, and not in a rule.
-  if line.contains("=") and named is not some(:make) { return @write_rules(line) }
+  // An equals sign after make or meet is a mistake in that command, and not in a rule.
+  if line.contains("=") and named is not some(:make | :meet) { return @write_rules(line) }
   command = named
     else return "That's neither a rule, such as a = ^a, nor a command. Type help to list them."
   if rest is not none and command.operand == "" { return "Type {command.name} by itself." }
@@ -99,6 +108,7 @@ pub fn Game.answer(edit self, line: Str) -> Text {
     :stag => @visit(number)
     :next => @visit_next()
     :make => @make(operand)
+    :meet => @meet(code.decode(operand) else return "That isn't a stag's code.")
     :help => help()
     :quit => {
       @is_over = true
@@ -167,6 +177,7 @@ fn Game.show_year(self, number: Int?) -> Text {
 
 fn Game.give_hint(edit self) -> Text {
   hints = @herd[@current].hints
+  if hints.is_empty() { return "He has no hints." }
   edit attempt = @attempts[@current]
   if attempt.hints_seen < hints.size { attempt.hints_seen += 1 }
   List.filled_by(attempt.hints_seen, index => "{index + 1}/{hints.size} {hints[index]}").join("\n")
@@ -219,4 +230,13 @@ fn Game.make(self, words: Str) -> Text {
       + "\nand a name of up to {max_name_size} letters, digits and spaces."
 
   views.invitation(design.stag()) catch flaw { views.rejection(design, flaw) }
+}
+
+// A stag has just one code, so equal stags are those that came from the same code.
+fn Game.meet(edit self, take stag: Stag) -> Text {
+  if @herd.find(stag) is some(index) { return @visit(index + 1) }
+  if @herd.size == max_herd_size { return "The herd is full." }
+  @herd.push(stag)
+  @attempts.push(Attempt { rules: Rules.new() })
+  @visit(@herd.size)
 }

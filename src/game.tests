@@ -225,7 +225,7 @@ test "whatever is typed gets an answer that's safe to print, and can be grown" (
 }
 
 type Letter = a | b | c
-type Number = Int where 1 <= it <= 10
+type Number = Int where 1 <= it <= 12
 
 type Move =
   | write(Letter, Draft)
@@ -236,6 +236,7 @@ type Move =
   | clear
   | hint
   | next
+  | meet(Letter)
 
 // The right side of the rule for each letter, and the rest of what's kept for one stag.
 data Page { bodies: Map<Text, Text> = Map(), hints: Int = 0, is_solved: Bool = false }
@@ -254,10 +255,21 @@ fn Page.listing(self, allowance: Int) -> Text {
   "{@line()}    (size {size} of {allowance}{excess})"
 }
 
+fn newcomer(letter: Letter) -> Stag {
+  habits = herd[Int(letter)].habits
+  Design {
+    stub: herd[Int(letter)].stub,
+    shed_years: 1,
+    last_year: 3,
+    name: letter.name,
+    habits,
+  }.stag()
+}
+
 test "a session agrees with a plain notebook, with a page for each stag" (moves: List<Move>) {
-  var game = Game.new(), pages = List.filled(herd.size, Page {}), current = 0
+  var game = Game.new(), known = copy herd, pages = List.filled(herd.size, Page {}), current = 0
   for move in moves {
-    stag = herd[current]
+    stag = known[current]
     match move {
       :write(letter, draft) => {
         _ = game.answer("{letter.name} = {draft.body()}")
@@ -270,8 +282,11 @@ test "a session agrees with a plain notebook, with a page for each stag" (moves:
         _ = game.answer(rule)
         pages[current].bodies[rule[..1]] = rule[4..]
       }
+      :visit(number) if number > known.size => {
+        expect game.answer("stag {number}") == "Type stag and a number from 1 to {known.size}."
+      }
       :visit(number) => {
-        expect game.answer("stag {number}").contains(views.puzzle(herd[number - 1]))
+        expect game.answer("stag {number}").contains(views.puzzle(known[number - 1]))
         current = number - 1
       }
       :grow => {
@@ -283,6 +298,7 @@ test "a session agrees with a plain notebook, with a page for each stag" (moves:
         _ = game.answer("clear")
         pages[current].bodies.clear()
       }
+      :hint if current >= 10 => { expect game.answer("hint") == "He has no hints." }
       :hint => {
         pages[current].hints = min(pages[current].hints + 1, stag.hints.size)
         expect game.answer("hint").lines().map(line => copy line[4..])
@@ -290,12 +306,21 @@ test "a session agrees with a plain notebook, with a page for each stag" (moves:
       }
       :next => {
         _ = game.answer("next")
-        order = List.filled_by(herd.size, step => (current + 1 + step) % herd.size)
+        order = List.filled_by(known.size, step => (current + 1 + step) % known.size)
         current = order.first_where(index => not pages[index].is_solved) else current
+      }
+      :meet(letter) => {
+        met = newcomer(letter)
+        expect game.answer("meet {code.encode(met)}").contains(views.puzzle(met))
+        current = known.find_where(other => other.name == letter.name) else known.size
+        if current == known.size {
+          known.push(met)
+          pages.push(Page {})
+        }
       }
     }
 
-    expect game.answer("rules") == pages[current].listing(herd[current].allowance)
+    expect game.answer("rules") == pages[current].listing(known[current].allowance)
     lines = game.answer("herd")
     expect lines.lines().map(line => line.ends_with("solved")) == pages.map(page => page.is_solved)
     expect lines.lines().find_where(line => line.starts_with(">")) == current

@@ -1,7 +1,9 @@
 // These tests make and meet new stags as a player does, by typing lines.
 import ./game { Game }
+import ./stags { herd }
 
 const thorn = "nrswc3tjnztsamzaguqfi2dfebkgq33sny5gcpk6fa6gekk6me5wepk6mk5gk7n5"
+const spike = "ovyhe2lhnb2camjagiqfg4djnnssamr2me6v4ym24y2hm"
 
 fn game_after(lines: [Str]) -> Game {
   var game = Game.new()
@@ -138,4 +140,120 @@ test "make reports a crossing as grow does, from the new stag's stub" {
   expect make(rules, "leaning 1 8 A") == idle_answer(game_after(["stag 9", rules]), "grow")
   expect make("a = ^(<b)^(>b)^a; b = ^c; c = ^a", "leaning 3 8 Old King")
     .starts_with("Year 6 goes wrong: the two antlers meet at row 9, column 0, marked X.")
+}
+
+test "meet adds a stag to the end of the herd, and goes to him" {
+  var game = game_after(["a = ^", "meet {thorn}", "a = ^"])
+  expect game.answer("meet {spike}") == drawn([
+    `--- Stag 12 of 12: Spike 2 ---`,
+    "",
+    `He came in from the forest, and keeps his habits to himself.`,
+    `These are the pairs that he has shed:`,
+    "",
+    `                |   |`,
+    `    |   |       |   |`,
+    `  <\.---./>   <\.---./>`,
+    `    \o o/       \o o/`,
+    `     (_)         (_)`,
+    `  his stubs    year 1`,
+    "",
+    `Here's his last pair under the stars, which he has to touch by year 2:`,
+    "",
+    `        0`,
+    ` 3    * . *`,
+    ` 2    | . |`,
+    ` 1    | . |`,
+    `    <\.---./>`,
+    `      \o o/`,
+    `       (_)`,
+    "",
+    `Your rules may have 2 strokes and tips in all.`,
+  ])
+
+  expect game.answer("rules") == "You have no rules. The allowance is 2."
+  expect idle_answer(game, "hint") == "He has no hints."
+  expect game.answer("herd").ends_with("\n  10  The Monarch\n  11  The Thorn\n> 12  Spike 2")
+  expect game.answer("stag 13") == "Type stag and a number from 1 to 12."
+  expect game.answer("stag 11").starts_with("--- Stag 11 of 12: The Thorn ---")
+}
+
+test "a new stag is played like the others, and keeps his progress when he's met again" {
+  var game = game_after(["meet {thorn}"])
+  look = game.answer("look")
+  expect game.answer("a = ^(<b)^a") == "a = ^(<b)^a    (size 5 of 7)"
+  expect game.answer("grow").starts_with("Year 2 goes wrong: that isn't the pair that he shed.")
+
+  listed = game.answer("b = ^b")
+  expect game.answer("year 4").contains("\n11  ??          .    .    .??\n")
+  expect game.answer("year 6") == "Type year and a number from 0 to 5."
+
+  (picture, _) = game.answer("make leaning 3 5 The Thorn").cut_text("\n\n")
+  ending = "Year 5. The Thorn lifts his head, and holds up every star."
+  expect game.answer("grow") == "{picture}\n\n{ending}\nType next to meet another stag."
+  expect game.answer("next").starts_with("--- Stag 1 of 11: The Pricket ---")
+  expect game.answer("MEET\t{thorn.upper_ascii()}") == "{look}\n{listed}"
+  expect game.answer("herd").ends_with("The Monarch\n> 11  The Thorn  * solved")
+}
+
+test "what isn't a code is refused, and changes nothing" {
+  game = game_after(["meet {spike}", "stag 2", "a = ^^a", "hint"])
+  for text in [
+    "",
+    "hello",
+    thorn[..thorn.size - 1],
+    thorn.replace("fi2d", "fa2d"),
+    "{thorn} now",
+    "{spike}===",
+    "ovyhe2lhnb2camjagmqew3tpoq5gcpj4mes6kgix",                          // His antlers meet.
+    "ovyhe2lhnb2camjaheqfg4djnnstuyj5lzq6ykb7ji",                        // His last year is 9.
+    "nrswc3tjnztsamzaguqfi2dfebkgq33sny5gepk6mi5wcpk6fa6gekk6mherfxgc",  // b comes before a.
+  ] {
+    expect idle_answer(game, "meet {text}") == "That isn't a stag's code."
+  }
+}
+
+// Makes a stag in somebody else's game, and returns the line that meets him.
+fn meeting(rules: Str, words: Str) -> Text {
+  make(rules, words).lines().last() else panic("every line gets an answer")
+}
+
+test "stags with different codes are different stags, however alike they are" {
+  game = game_after([
+    meeting("a = ^^a", "upright 2 4 The Pricket"),
+    meeting("a = ^^a", "upright 2 4 the pricket"),
+    meeting("a = ^(^a)", "upright 2 4 The Pricket"),
+    meeting("a = ^^a", "upright 1 4 The Pricket"),
+    meeting("A=^ ^A", "UPRIGHT 02 4 The  Pricket"),
+  ])
+
+  expect idle_answer(game, "look").starts_with("--- Stag 11 of 14: The Pricket ---")
+}
+
+test "the story doesn't end until the new stags are solved too" {
+  finale = "The whole herd stands under the sky, and not one star is left to fall."
+  var game = game_after(["meet {spike}"])
+  for stag in herd {
+    for line in ["next", stag.habits.text()] { _ = game.answer(line) }
+    expect game.answer("grow").ends_with("Type next to meet another stag.")
+  }
+
+  expect game.answer("next").starts_with("--- Stag 11 of 11: Spike 2 ---")
+  _ = game.answer("a = ^a")
+  expect game.answer("grow").ends_with(finale) and game.answer("next") == finale
+
+  _ = game.answer("meet {thorn}")
+  expect game.answer("next").starts_with("--- Stag 12 of 12: The Thorn ---")
+}
+
+test "a hundredth stag is refused, and a full herd's own can still be met" {
+  var game = Game.new()
+  for number in 11..=99 {
+    expect game.answer(meeting("a = ^a", "upright 1 2 S{number}"))
+      .starts_with("--- Stag {number} of {number}: S{number} ---")
+  }
+
+  expect idle_answer(game, meeting("a = ^a", "upright 1 2 S100")) == "The herd is full."
+  expect idle_answer(game, "meet hello") == "That isn't a stag's code."
+  expect game.answer(meeting("a = ^a", "upright 1 2 S11")).starts_with("--- Stag 11 of 99: S11 ---")
+  expect game.answer("herd").ends_with("\n  98  S98\n  99  S99")
 }

@@ -6,7 +6,7 @@ import ./growth { Tip }
 const page_width = 79
 
 // A picture shows this many cells each way from the top of the head, which fits the page with its
-// rulers. Every stag is well within it, but a player's rules can grow much further.
+// rulers. Every stag is within it, but a player's rules can grow much further.
 const reach = 36
 const cropped_note = "(Some of it is out of the picture.)"
 
