@@ -59,7 +59,7 @@ pub fn Design.stag(self) -> Stag {
   }
 }
 
-fn Design.antler(self, year: Int) -> Antler { grow(@stub, @habits, year).antler }
+pub fn Design.antler(self, year: Int) -> Antler { grow(@stub, @habits, year).antler }
 
 fn is_in_sky(cell: Cell) -> Bool { 1 <= cell.row <= sky_size and 1 <= cell.column <= sky_size }
 

@@ -56,7 +56,7 @@ fn rewritten(word: Str, bodies: [Text]) -> Text {
   next
 }
 
-fn word_in_year(bodies: [Text], year: Int) -> Text {
+pub fn word_in_year(bodies: [Text], year: Int) -> Text {
   var word = "a"
   for _ in 0..year { word = rewritten(word, bodies) }
   word

@@ -169,6 +169,8 @@ pub fn Rules.get(self, kind: Kind) -> read Rule? {
   @list.first_where(rule => rule.kind == kind)
 }
 
+pub fn Rules.kinds(self) -> Set<Kind> { Set.of(@list.map(rule => rule.kind)) }
+
 pub fn Rules.size(self) -> Int {
   claim never panics
 

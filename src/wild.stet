@@ -1,0 +1,91 @@
+// The wild stags. Each is the first good one that turns up in a search that's seeded by his number.
+// Players know them by number, so an edit that changes the search takes their stags away.
+import random { Rng }
+import ./antler { Antler }
+import ./design { Design }
+import ./growth { Stub, grow }
+import ./rules { Kind, Rules }
+import ./stags { Stag }
+
+pub const last_number = 9999
+
+// This is only here so that the search is sure to end. A test finds every stag within it.
+const max_tries = 100_000
+
+// Habits with gaps in them: `!` is a veer, `*` is any stroke, and `?` is a stroke or nothing.
+// Each has a main beam that keeps growing and forking.
+const patterns: List<Text> = [
+  "a = *??(!??b)*??a; b = *??b",                     // tines that keep growing
+  "a = *?(!?b)*?a; b = ?(!?)*?",                     // tines that fork once
+  "a = *??(!?b)*?a; b = *(!?)??b",                   // fronds
+  "a = *?(!?b)*?(!?)??a; b = *?b",                   // long tines and spurs
+  "a = *?(!?b)??a; b = *?c; c = ?(!?)*?",            // tines that grow, and then fork
+  "a = *?(!?b)??(!?c)??a; b = *?b; c = *?",          // two kinds of tine
+  "a = *?(!?c)??b; b = ??(!?)*?a; c = *?c",          // a beam that alternates
+  "a = *?(!?c)?b; b = *?(!?c)??b; c = *?c",          // a brow tine
+  "a = *?(!?c)?b; b = ??(!?d)*?a; c = *?c; d = *?",  // two kinds of tine, in turn
+]
+
+// Returns none if no wild stag has this number.
+pub fn stag(number: Int) -> Stag? {
+  if not (1 <= number <= last_number) { return none }
+  var rng = random.new(number)
+
+  // The pattern is chosen once, or those that seldom cross would crowd out the rest.
+  pattern = pick(edit rng, patterns)
+  for _ in 0..max_tries {
+    shed_years = 3 + rng.below(2)
+    design = Design {
+      stub: pick(edit rng, Stub.all),
+      shed_years,
+      last_year: shed_years + 2,
+      name: "Wild {number}",
+      habits: Rules.parse(filled_in(pattern, edit rng)) catch _ { continue },
+    }
+
+    if not looks_like_an_antler(design.antler(shed_years)) { continue }
+    found = design.stag() catch _ { continue }
+    if found.allowance <= 14 and found.stars.size >= 3 and is_given_away(found) { return found }
+  }
+
+  none
+}
+
+// Unlike `choice`, `below` is promised to give the same numbers in later releases.
+fn pick<T: Copy>(edit rng: Rng, items: [T]) -> T {
+  require not items.is_empty()
+
+  items[rng.below(items.size)]
+}
+
+fn filled_in(pattern: Str, edit rng: Rng) -> Text {
+  var line = ""
+  for char in pattern.chars {
+    if char == '?' and rng.below(2) == 0 { continue }
+    line.push_char(match char {
+      '!' => Char(pick(edit rng, "<>".bytes))
+      '*' | '?' => Char(pick(edit rng, "^^<>".bytes))
+      else => char
+    })
+  }
+
+  line
+}
+
+// An antler has several points, none of which droops, and it rises well above the head as it
+// spreads.
+fn looks_like_an_antler(antler: Antler) -> Bool {
+  antler.bone.all((cell, heading) => heading.rows >= 0 and cell.column / 2 <= cell.row + 2)
+    and antler.bone.any((cell, _) => cell.row >= 6)
+    and antler.ends().size >= 3
+}
+
+// Each rule is first used before his last shed year, so a later pair shows what it led to.
+fn is_given_away(found: Stag) -> Bool {
+  var used = Set<Kind>()
+  for year in 1..found.shed_years {
+    for tip in grow(found.stub, found.habits, year - 1).tips { used.add(tip.kind) }
+  }
+
+  used == found.habits.kinds()
+}
