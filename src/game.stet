@@ -5,6 +5,7 @@ import ./judge { judge }
 import ./rules { Rules }
 import ./stags { Stag }
 import ./views
+import ./wild
 
 const how_to_play: Str = embed "help.txt"
 const finale = "The whole herd stands under the sky, and not one star is left to fall."
@@ -21,6 +22,7 @@ table Command | operand: Str | purpose: Str {
   herd        | ""           | "list the stags"
   stag        | "N"          | "go to stag N"
   next        | ""           | "go to the next stag that isn't solved"
+  wild        | "N"          | "meet wild stag N, from 1 to 9999"
   make        | "..."        | "make a stag from your rules, as in make leaning 3 5 The Thorn"
   meet        | "CODE"       | "meet a stag that somebody made"
   help        | ""           | "explain the game"
@@ -86,8 +88,8 @@ pub fn Game.answer(edit self, line: Str) -> Text {
   (word, rest) = spaced.trim().cut(' ')
   named = Command.from_name(word.lower_ascii())
 
-  // An equals sign after make or meet is a mistake in that command, and not in a rule.
-  if line.contains("=") and named is not some(:make | :meet) { return @write_rules(line) }
+  // An equals sign after one of these is a mistake in that command, and not in a rule.
+  if line.contains("=") and named is not some(:wild | :make | :meet) { return @write_rules(line) }
   command = named
     else return "That's neither a rule, such as a = ^a, nor a command. Type help to list them."
   if rest is not none and command.operand == "" { return "Type {command.name} by itself." }
@@ -107,6 +109,7 @@ pub fn Game.answer(edit self, line: Str) -> Text {
     :herd => @listed_herd()
     :stag => @visit(number)
     :next => @visit_next()
+    :wild => @meet_wild(number)
     :make => @make(operand)
     :meet => @meet(code.decode(operand) else return "That isn't a stag's code.")
     :help => help()
@@ -239,4 +242,9 @@ fn Game.meet(edit self, take stag: Stag) -> Text {
   @herd.push(stag)
   @attempts.push(Attempt { rules: Rules.new() })
   @visit(@herd.size)
+}
+
+fn Game.meet_wild(edit self, number: Int?) -> Text {
+  if number is some(chosen) and wild.stag(chosen) is some(stag) { return @meet(stag) }
+  "Type wild and a number from 1 to {wild.last_number}."
 }

@@ -1,6 +1,7 @@
 // These tests make and meet new stags as a player does, by typing lines.
 import ./game { Game }
 import ./stags { herd }
+import ./wild
 
 const thorn = "nrswc3tjnztsamzaguqfi2dfebkgq33sny5gcpk6fa6gekk6me5wepk6mk5gk7n5"
 const spike = "ovyhe2lhnb2camjagiqfg4djnnssamr2me6v4ym24y2hm"
@@ -253,7 +254,41 @@ test "a hundredth stag is refused, and a full herd's own can still be met" {
   }
 
   expect idle_answer(game, meeting("a = ^a", "upright 1 2 S100")) == "The herd is full."
+  expect idle_answer(game, "wild 1") == "The herd is full."
   expect idle_answer(game, "meet hello") == "That isn't a stag's code."
   expect game.answer(meeting("a = ^a", "upright 1 2 S11")).starts_with("--- Stag 11 of 99: S11 ---")
   expect game.answer("herd").ends_with("\n  98  S98\n  99  S99")
+}
+
+test "wild meets the same stag as his code does, whoever made it" {
+  number = each(1, 7, 9999)
+  stag = wild.stag(number) else panic("the number is in range")
+  words = "{stag.stub.name} {stag.shed_years} {stag.last_year} Wild {number}"
+  by_code = meeting(stag.habits.text(), words)
+
+  var game = Game.new()
+  expect game.answer("wild {number}").starts_with("--- Stag 11 of 11: Wild {number} ---")
+  expect game == game_after([by_code])
+
+  _ = game.answer(stag.habits.text())
+  expect game.answer("grow").contains("holds up every star")
+  expect idle_answer(game, "WILD\t00{number}") == idle_answer(game, by_code)
+}
+
+test "a wild stag's number has to be in range" {
+  game = game_after(["wild 2", "a = ^^a"])
+  for text in ["", "0", "-1", "10000", "deer", "1 2", "= 1", "99999999999999999999"] {
+    expect idle_answer(game, "wild {text}") == "Type wild and a number from 1 to 9999."
+  }
+}
+
+test "help has a line for each new command" {
+  expect idle_answer(Game.new(), "help").ends_with(drawn([
+    `  next      go to the next stag that isn't solved`,
+    `  wild N    meet wild stag N, from 1 to 9999`,
+    `  make ...  make a stag from your rules, as in make leaning 3 5 The Thorn`,
+    `  meet CODE meet a stag that somebody made`,
+    `  help      explain the game`,
+    `  quit      leave`,
+  ]))
 }
