@@ -63,6 +63,8 @@ fn Antler.has_stroke(self, from: Cell, to: Cell) -> Bool {
 
 // Returns the cells that no stroke grows on from.
 pub fn Antler.ends(self) -> List<Cell> {
+  claim every cell in result { @bone.has(cell) }
+
   starts = Set.of(@bone.map((cell, heading) => Stroke { cell, heading }.start()))
   @bone.keys().filter(cell => not starts.has(cell))
 }

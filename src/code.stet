@@ -2,6 +2,7 @@
 import codec { Base32Options }
 import crc
 import ./design { Design }
+import ./judge { judge }
 import ./rules { Rules }
 import ./stags { Stag }
 
@@ -17,6 +18,8 @@ pub fn encode(stag: Stag) -> Text {
 
 // Returns none for anything that `make` couldn't have printed, capitals aside.
 pub fn decode(code: Str) -> Stag? {
+  claim if result is some(stag) { judge(stag, stag.habits) is :won }
+
   bytes = try codec.from_base32(code)
   if bytes.size < checksum_bytes { return none }
   text = try bytes[..bytes.size - checksum_bytes].utf8()

@@ -2,6 +2,7 @@
 import ./antler { Antler }
 import ./grid { Cell }
 import ./growth { Stub, grow }
+import ./judge { judge }
 import ./rules { Rules }
 import ./stags { Stag }
 
@@ -33,9 +34,14 @@ pub fn Design.parse(text: Str, habits: Rules) -> Design? {
 pub type Flaw = wrong_size | crosses(year: Int) | leaves_the_sky(year: Int) | grows_nothing
 
 pub fn Design.stag(self) -> Stag {
+  claim if succeeds { judge(result, result.habits) is :won }
+  claim if fails :crosses(year) { not grow(@stub, @habits, year).crossings.is_empty() }
+
   allowance = @habits.size()
   if not (1 <= allowance <= max_habits_size) { fail Flaw.wrong_size }
   for year in 1..@last_year + 1 {
+    invariant every earlier in 1..year { grow(@stub, @habits, earlier).crossings.is_empty() }
+
     growth = grow(@stub, @habits, year)
     if not growth.crossings.is_empty() { fail Flaw.crosses(year) }
     if not growth.antler.bone.all((cell, _) => is_in_sky(cell)) { fail Flaw.leaves_the_sky(year) }
@@ -66,6 +72,7 @@ fn is_in_sky(cell: Cell) -> Bool { 1 <= cell.row <= sky_size and 1 <= cell.colum
 // Spreads the stars evenly over the cells, from the lowest to the highest.
 fn stars_among(cells: [Cell]) -> List<Cell> {
   require not cells.is_empty()
+  claim every star in result { cells.has(star) }
 
   sorted = cells.sorted_by(cell => (cell.row, cell.column))
   var stars = List<Cell>()

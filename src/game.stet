@@ -41,7 +41,8 @@ pub type Game {
   current: Int = 0,
   pub readonly is_over: Bool = false,
 }
-  claim @attempts.size == @herd.size and 0 <= @current < @herd.size
+  claim @attempts.size == @herd.size and 0 <= @current < @herd.size <= 99
+  claim every index, stag in @herd { index < 10 or judge(stag, stag.habits) is :won }
   claim every index, attempt in @attempts { attempt.hints_seen <= @herd[index].hints.size }
   claim every method { is_fair_change(old self, self) }
 
@@ -82,7 +83,7 @@ pub fn Game.answer(edit self, line: Str) -> Text {
 
   // The rules never change unless the answer lists the new ones, so a refusal leaves them alone.
   claim result == @listed_rules()
-    or every index, attempt in @attempts { attempt.rules == (old @attempts)[index].rules }
+    or every index, attempt in old @attempts { @attempts[index].rules == attempt.rules }
 
   spaced = line.replace("\t", " ")
   (word, rest) = spaced.trim().cut(' ')
@@ -111,7 +112,7 @@ pub fn Game.answer(edit self, line: Str) -> Text {
     :next => @visit_next()
     :wild => @meet_wild(number)
     :make => @make(operand)
-    :meet => @meet(code.decode(operand) else return "That isn't a stag's code.")
+    :meet => @meet_by_code(operand)
     :help => help()
     :quit => {
       @is_over = true
@@ -197,10 +198,14 @@ fn Game.listed_herd(self) -> Text {
   lines.join("\n")
 }
 
+fn Game.arrival(self) -> Text {
+  if @attempt().rules.size() == 0 { @look() } else { "{@look()}\n{@listed_rules()}" }
+}
+
 fn Game.visit(edit self, number: Int?) -> Text {
   if number is some(chosen) and 1 <= chosen <= @herd.size {
     @current = chosen - 1
-    return if @attempt().rules.size() == 0 { @look() } else { "{@look()}\n{@listed_rules()}" }
+    return @arrival()
   }
 
   "Type stag and a number from 1 to {@herd.size}."
@@ -214,7 +219,12 @@ fn Game.next_unsolved(self) -> Int? {
     every attempt in @attempts { attempt.is_solved }
   }
 
-  for step in 1..=@herd.size {
+  for step in 1..@herd.size + 1 {
+    // Every unsolved stag is still ahead of the search.
+    invariant every at, attempt in @attempts {
+      attempt.is_solved or at >= @current + step or @current + step - @herd.size <= at <= @current
+    }
+
     index = (@current + step) % @herd.size
     if not @attempts[index].is_solved { return index }
   }
@@ -237,6 +247,9 @@ fn Game.make(self, words: Str) -> Text {
 
 // A stag has just one code, so equal stags are those that came from the same code.
 fn Game.meet(edit self, take stag: Stag) -> Text {
+  proved require judge(stag, stag.habits) is :won
+  claim result == @arrival() or identical(self, old self)
+
   if @herd.find(stag) is some(index) { return @visit(index + 1) }
   if @herd.size == max_herd_size { return "The herd is full." }
   @herd.push(stag)
@@ -244,7 +257,16 @@ fn Game.meet(edit self, take stag: Stag) -> Text {
   @visit(@herd.size)
 }
 
+fn Game.meet_by_code(edit self, typed: Str) -> Text {
+  claim result == @arrival() or identical(self, old self)
+
+  if code.decode(typed) is some(stag) { return @meet(stag) }
+  "That isn't a stag's code."
+}
+
 fn Game.meet_wild(edit self, number: Int?) -> Text {
+  claim result == @arrival() or identical(self, old self)
+
   if number is some(chosen) and wild.stag(chosen) is some(stag) { return @meet(stag) }
   "Type wild and a number from 1 to {wild.last_number}."
 }

@@ -11,7 +11,7 @@ pub data Stag {
   habits: Rules,  // His secret. It's only used to grow the shed pairs, so other rules can win too.
   shed_years: Int,
   last_year: Size,
-  allowance: Int,
+  allowance: Size,
   stars: List<Cell>,  // Those on the right. The left antler reaches their mirror images.
   hints: List<Text>,
 } where 1 <= shed_years < last_year

@@ -75,6 +75,10 @@ pub fn invitation(stag: Stag) -> Text {
 }
 
 pub fn rejection(design: Design, flaw: Flaw) -> Text {
+  proved require if flaw is :crosses(year) {
+    not grow(design.stub, design.habits, year).crossings.is_empty()
+  }
+
   match flaw {
     :wrong_size => "His habits need a size from 1 to {max_habits_size}."
     :crosses(year) => crossing(design.stub, design.habits, year)

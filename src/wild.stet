@@ -4,6 +4,7 @@ import random { Rng }
 import ./antler { Antler }
 import ./design { Design }
 import ./growth { Stub, grow }
+import ./judge { judge }
 import ./rules { Kind, Rules }
 import ./stags { Stag }
 
@@ -28,6 +29,8 @@ const patterns: List<Text> = [
 
 // Returns none if no wild stag has this number.
 pub fn stag(number: Int) -> Stag? {
+  claim if result is some(found) { judge(found, found.habits) is :won }
+
   if not (1 <= number <= last_number) { return none }
   var rng = random.new(number)
 
