@@ -1,6 +1,7 @@
 import ./judge { judge }
 import ./model { Draft, Point }
 import ./stags { herd }
+import ./wild
 
 fn shown(number: Int, line: Str) -> Text {
   stag = herd[number - 1]
@@ -286,6 +287,14 @@ fn expect_true_stars(stag: Stag, bodies: [Text]) {
 
 test "in each year of each stag's own habits, a star shows whether the model has bone there" {
   stag = herd[each(0..herd.size)]
+  expect_true_stars(stag, model.bodies_of(stag.habits.text()))
+}
+
+test "a wild stag's stars are shown as truly, in his puzzle, his win and each year" {
+  stag = wild.stag(each(1..=30)) else panic("the number is in range")
+  shed = List.filled_by(stag.shed_years + 1, year => pair(stag, year))
+  _ = read_pictures(puzzle(stag), shed + [pair_with_stars(stag, stag.shed_years)])
+  _ = read_pictures(invitation(stag), [pair_with_stars(stag, stag.last_year)])
   expect_true_stars(stag, model.bodies_of(stag.habits.text()))
 }
 
