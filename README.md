@@ -24,9 +24,10 @@ pairs that he has shed, and write short rules that grow them again and go on to 
 ## Playing
     stet build && tmp/main
 
-The game reads and prints whole lines, and explains itself when it starts. There are ten stags. The
-last three have a habit that no shed pair shows, which you have to read from the stars. A line may
-have 1000 bytes, not counting its LF or CR LF. A longer one is refused whole, and the game goes on.
+The game reads and prints whole lines, and explains itself when it starts. The herd begins with ten
+stags. The last three have a habit that no shed pair shows, which you have to read from the stars. A
+line may have 1000 bytes, not counting its LF or CR LF. A longer one is refused whole, and the game
+goes on.
 
 A rule says what one kind of tip becomes in a year. The right antler starts with one tip, `a`, and
 the left mirrors it.
@@ -43,6 +44,20 @@ stag's allowance of strokes and tips. Type `grow` to see the first year that goe
 you're stuck, and `help` for the other commands. This solves the fourth stag, who is pictured above:
 
     printf 'stag 4\na = ^(<b)^a\nb = ^b\ngrow\n' | tmp/main
+
+## New stags
+The herd has room for 99. Nothing is saved, so keep a stag's code or number to meet him again.
+
+| Type | To |
+|-|-|
+| `make leaning 3 5 The Thorn` | make a stag whose habits are your current rules, and get his code |
+| `meet CODE` | add that stag to the herd, or go back to him, in anybody's game |
+| `wild N` | meet wild stag N, from 1 to 9999, who is the same in every game |
+
+`make` takes his stub (`upright` or `leaning`), his shed years, a later last year up to 8, and a
+name of up to 30 ASCII letters, digits and spaces. His allowance is the size of your rules, which
+may be up to 30. He has to stay within 36 rows and columns, never cross, and grow after his shed
+years. Up to seven of the tines' new ends become his stars.
 
 ## What's proved
 - **Crossings.** No antler has two strokes that end in one cell or make an X, or one that reaches
@@ -61,6 +76,10 @@ you're stuck, and `help` for the other commands. This solves the fourth stag, wh
 - **Progress.** Growing marks a stag as solved if the judge gives a win, and nothing marks him
   unless his rules win. He then stays solved. No line changes the rules, hints or win of another
   stag.
+- **New stags.** Every stag who joins the herd, by any code or number, is solved by his own habits
+  within his allowance. He joins at the end, unsolved and with no rules. No stag changes or leaves,
+  and there are never more than 99. Unless `meet` or `wild` answers by showing a stag, it changes
+  nothing. `make` can only read the game.
 - **Rules.** The symbols after an equals sign are accepted exactly when they're all known, the forks
   are closed, each fork begins with a stroke and each tip ends its tine. They're read as the help
   says. Storing a rule replaces or erases the one for its own letter, and no other. Rules only
@@ -83,7 +102,14 @@ you're stuck, and `help` for the other commands. This solves the fourth stag, wh
   model, cell for cell. The help's example is read back and compared with what the game grows.
 - Which stars `year N` shows as touched. They're read back, and compared with the model's bone and
   with the stars that `grow` lists as missed.
-- That every stag can be solved, which a script does for all ten in the built program.
+- That the first ten stags can be solved, which a script does in the built program.
+- What `make` accepts, why it refuses, and where the stars go. The habits' refusals and the stars
+  are compared with the model on generated rules.
+- That a code gives exactly the stag that was made, on generated rules, and that meeting him again
+  adds no second one. `meet` checks on every call that `make` would print that very code. Damaged
+  and forged codes are tested.
+- That there's a wild stag for every number, who keeps to the rules in NOTES.md and never changes.
+  All 9999 are tested. That they look like antlers was judged by eye, on a sample.
 - That a line within the limit is read whole, and that a longer one is refused once, with no part of
   it carried out. Generated input is compared with a plain model, and a script sends a 100 MB line.
   Memory was measured by hand: a 5 GB line took under 1 MB, as a short one does.
