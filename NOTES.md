@@ -45,7 +45,8 @@
   sides, and a line below says so. Where tines cross, that's the bone that grew before growth
   stopped. An `X`, or the letter of a tip in the star's own cell, may cover a star.
 - A picture shows 36 cells each way from the top of the head, and says so if it leaves any out.
-  Everything is judged, whether or not it's shown.
+  Everything is judged, whether or not it's shown. For a stag who reaches the edge of the sky, that
+  can leave a tip's letter out of `year N`, but none of his own bone or stars.
 - Each stag keeps his own rules and hints until the game ends. Once he's solved, he stays solved.
 - Nothing is saved. Every stag is open from the start.
 - `make` takes habits of size 1 to 30, whatever the current allowance, and their size is the new

@@ -8,6 +8,10 @@ import ./views
 import ./wild
 
 const how_to_play: Str = embed "help.txt"
+const how_to_make = """
+  Type make, upright or leaning, his shed years, a later last year up to {max_last_year},
+  and a name of up to {max_name_size} letters, digits and spaces.
+  """
 const finale = "The whole herd stands under the sky, and not one star is left to fall."
 const max_herd_size = 99
 
@@ -238,10 +242,7 @@ fn Game.visit_next(edit self) -> Text {
 }
 
 fn Game.make(self, words: Str) -> Text {
-  design = Design.parse(words, @attempt().rules)
-    else return "Type make, upright or leaning, his shed years, a later last year up to {max_last_year},"
-      + "\nand a name of up to {max_name_size} letters, digits and spaces."
-
+  design = Design.parse(words, @attempt().rules) else return how_to_make
   views.invitation(design.stag()) catch flaw { views.rejection(design, flaw) }
 }
 
