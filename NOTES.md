@@ -1,10 +1,9 @@
 # Notes
 
 ## Open questions
-- **Is a line such as `meet abc=` or `make = ^a` a command or a rule?** Any other line with `=` is
-  read as rules. If its first word is `make`, `meet` or `wild`, it gets that command's refusal,
-  since the ticket gives those for anything that's wrong after the word.
-- **What's a blank in a name?** A space or a tab. Any other white space inside a name is refused.
+- **Does a line of rules whose command is refused also say "Your rules haven't changed."?** It does,
+  below the command's usual reason, as in `a = ^a; year 9`. Rule 6 means that the rules weren't
+  written, and every other refused line of rules says so.
 
 ## Rules that must always hold
 1. I win with any rules that fit the allowance, match every shed pair cell for cell and touch every
@@ -21,6 +20,8 @@
 8. A code that `make` prints gives exactly that stag, in anybody's game. `wild N` gives the same
    stag in every game.
 9. A refused `meet` or `wild` changes nothing, and `make` never changes anything.
+10. A line of rules that ends in a command, and is accepted, leaves the game just as its rules and
+    its command would on two lines.
 
 ## Other rules
 - To touch a star, a tine has to grow into the star's own cell, by the stag's last year. It may grow
@@ -33,6 +34,13 @@
 - A tip with no rule stays where it is, and grows nothing.
 - A tip is the last thing on its tine, and a fork begins with a stroke.
 - Spaces and capitals in a rule make no difference. Rules that are never used count toward the size.
+- The last part of a line of rules, after its last `;`, is a command if it has no `=` and its first
+  word is `grow` or `year`. It's read as it would be on a line by itself. Every other part is a
+  rule. The answer is the list of rules, a blank line and the command's answer.
+- Such a line is refused whole, with no list of rules, for a mistake in a rule or else for a command
+  that would be refused with the new rules. That includes `year N` for rules over the allowance.
+  Whatever `grow` finds, the rules are kept.
+- A line whose first word is `make`, `meet` or `wild` is that command, even if it has an `=`.
 - Cells are compared by how they're drawn, as `|`, `/`, `-` or `\`. Tips aren't compared.
 - In a year with several faults, a crossing is reported ahead of a mismatch or a missed star.
 - A tine stops where it would cross, the others finish that year, and nothing grows after it.
@@ -66,7 +74,8 @@
   shed years, at least 3 stars, and 2 to 4 rules of size 14 at most, each first used before his last
   shed year. The first 1000 have at least 900 different last shed pairs, which look like antlers.
 - A number in a command may have a `+` or leading zeros, so `wild 007` meets Wild 7.
-- Capitals matter only in a name.
+- Capitals matter only in a name. A blank in a name is a space or a tab, and any other white space
+  inside one is refused.
 - A byte-order mark at the very start of the input doesn't count toward the first line's length.
 - A line that's too long is refused whatever it holds, even if it's all blanks or has no ending.
   It's answered once, when it ends. The memory used doesn't grow with its length.
