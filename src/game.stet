@@ -35,6 +35,19 @@ table Command | operand: Str | purpose: Str {
 
 fn Command.usage(self) -> Text { "{@name} {@operand}" }
 
+// A command as it was typed, with whatever came after its name.
+type Request { command: Command, operand: Text? }
+
+// Returns none unless the first word is a command.
+fn Request.parse(text: Str) -> Request? {
+  spaced = text.replace("\t", " ")
+  (word, rest) = spaced.trim().cut(' ')
+  command = try Command.from_name(word.lower_ascii())
+  Request { command, operand: rest.map(words => copy words.trim()) }
+}
+
+type Refusal { reason: Text }
+
 // What the player has done with one stag.
 type Attempt { rules: Rules, hints_seen: Size = 0, is_solved: Bool = false }
 
@@ -89,16 +102,27 @@ pub fn Game.answer(edit self, line: Str) -> Text {
   claim result == @listed_rules()
     or every index, attempt in old @attempts { @attempts[index].rules == attempt.rules }
 
-  spaced = line.replace("\t", " ")
-  (word, rest) = spaced.trim().cut(' ')
-  named = Command.from_name(word.lower_ascii())
+  parsed = Request.parse(line)
 
   // An equals sign after one of these is a mistake in that command, and not in a rule.
-  if line.contains("=") and named is not some(:wild | :make | :meet) { return @write_rules(line) }
-  command = named
+  if line.contains("=") and parsed?.command is not some(:wild | :make | :meet) {
+    return @write_rules(line)
+  }
+
+  request = parsed
     else return "That's neither a rule, such as a = ^a, nor a command. Type help to list them."
-  if rest is not none and command.operand == "" { return "Type {command.name} by itself." }
-  operand = (rest else "").trim()
+  @carry_out(request) catch refused { refused.reason }
+}
+
+// Fails if `grow` or `year` is refused, or any command that takes nothing is given something. The
+// other refusals are ordinary answers.
+fn Game.carry_out(edit self, request: Request) -> Text {
+  command = request.command
+  if request.operand is not none and command.operand == "" {
+    fail Refusal { reason: "Type {command.name} by itself." }
+  }
+
+  operand = request.operand else ""
   number = operand.to_int()
 
   match command {
@@ -173,14 +197,14 @@ fn Game.show_year(self, number: Int?) -> Text {
   stag = @stag()
   rules = @attempt().rules
   if rules.size() > stag.allowance {
-    return "Your rules are over the allowance. Shorten them first, or type grow."
+    fail Refusal { reason: "Your rules are over the allowance. Shorten them first, or type grow." }
   }
 
   if number is some(year) and 0 <= year <= stag.last_year {
     return views.one_year(stag, rules, year)
   }
 
-  "Type year and a number from 0 to {stag.last_year}."
+  fail Refusal { reason: "Type year and a number from 0 to {stag.last_year}." }
 }
 
 fn Game.give_hint(edit self) -> Text {
