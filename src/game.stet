@@ -46,6 +46,14 @@ fn Request.parse(text: Str) -> Request? {
   Request { command, operand: rest.map(words => copy words.trim()) }
 }
 
+// Splits a line of rules from the `grow` or `year` after its last semicolon, if it has one.
+fn split_off_command(line: Str) -> (Str, Request)? {
+  (written, some(last)) = line.cut_last(';') else return none
+  request = try Request.parse(last)
+  if last.contains("=") or request.command is not :grow | :year { return none }
+  (written, request)
+}
+
 type Refusal { reason: Text }
 
 // What the player has done with one stag.
@@ -100,13 +108,15 @@ pub fn Game.answer(edit self, line: Str) -> Text {
 
   // The rules never change unless the answer lists the new ones, so a refusal leaves them alone.
   claim result == @listed_rules()
+    or (split_off_command(line) is not none and result.starts_with("{@listed_rules()}\n\n"))
     or every index, attempt in old @attempts { @attempts[index].rules == attempt.rules }
 
   parsed = Request.parse(line)
 
   // An equals sign after one of these is a mistake in that command, and not in a rule.
   if line.contains("=") and parsed?.command is not some(:wild | :make | :meet) {
-    return @write_rules(line)
+    (written, request) = split_off_command(line) else return @write_rules(line)
+    return @write_and_try(written, request) catch refused { refusal(refused.reason) }
   }
 
   request = parsed
@@ -152,6 +162,7 @@ fn Game.carry_out(edit self, request: Request) -> Text {
 fn help() -> Text {
   var text = "{how_to_play}\n"
   text.add("  a = ^a    write a rule, or several with ; between them\n  a =       erase a rule")
+  text.add("\n  ; grow    end a line of rules with ; grow or ; year N, to try them at once")
   for command in Command.all {
     text.add("\n  {command.usage().pad_end(10)}{command.purpose}")
   }
@@ -164,6 +175,21 @@ pub fn refusal(reason: Str) -> Text { "{reason}\nYour rules haven't changed." }
 fn Game.write_rules(edit self, line: Str) -> Text {
   @attempts[@current].rules.write(line) catch problem { return refusal(problem.message) }
   @listed_rules()
+}
+
+// The command is judged by the new rules, so they're written first, and taken back if it's refused.
+fn Game.write_and_try(edit self, written: Str, request: Request) -> Text {
+  earlier = @attempt().rules
+  @attempts[@current].rules.write(written) catch problem {
+    fail Refusal { reason: problem.message }
+  }
+
+  shown = @carry_out(request) catch refused {
+    @attempts[@current].rules = earlier
+    fail refused
+  }
+
+  "{@listed_rules()}\n\n{shown}"
 }
 
 fn Game.listed_rules(self) -> Text {

@@ -1,0 +1,141 @@
+// These tests write rules and try them in one line, as a player does.
+import ./game { Game }
+
+const not_a_rule = "A rule starts with one letter and an equals sign, as in a = ^a."
+const unclosed = "There's a ( with no ) after it."
+const over_allowance = "Your rules are over the allowance. Shorten them first, or type grow."
+
+fn game_after(lines: [Str]) -> Game {
+  var game = Game.new()
+  for line in lines { _ = game.answer(line) }
+  game
+}
+
+// Types the rules and the command on one line, which has to do just what they do on two.
+fn try_at_once(edit game: Game, rules: Str, command: Str) -> Text {
+  var twin = copy game
+  listed = twin.answer(rules)
+  shown = twin.answer(command)
+  answer = game.answer("{rules};{command}")
+  expect answer == "{listed}\n\n{shown}" and game == twin
+  answer
+}
+
+// Returns the answer to a line that has to leave the game as it was.
+fn idle_answer(game: Game, line: Str) -> Text {
+  var after = copy game
+  answer = after.answer(line)
+  expect after == game
+  answer
+}
+
+fn expect_refusal(game: Game, line: Str, reason: Str) {
+  expect idle_answer(game, line) == "{reason}\nYour rules haven't changed."
+}
+
+test "a line that ends in grow keeps its rules whatever they grow, and a win counts" {
+  var game = Game.new()
+  expect try_at_once(edit game, "a = ^a", " grow")
+    .starts_with("a = ^a    (size 2 of 3)\n\nYear 1 goes wrong: that isn't the pair that he shed.")
+  expect game.answer("rules") == "a = ^a    (size 2 of 3)"
+
+  won = try_at_once(edit game, "a = ^^a", " grow")
+  expect won.starts_with("a = ^^a    (size 3 of 3)\n\n    *   *\n")
+  expect won.ends_with("holds up every star.\nType next to meet another stag.")
+  expect game.answer("herd").starts_with(">  1  The Pricket  * solved\n")
+}
+
+test "the command uses the line's rules together with the earlier ones" {
+  var game = game_after(["stag 4"])
+  for (rules, command, start) in [
+    ("a = ^(<b)^a; b = ^b", " year 2", "a = ^(<b)^a; b = ^b    (size 7 of 8)\n\nYour year 2,"),
+    ("b = ^^b", " year 0", "a = ^(<b)^a; b = ^^b    (size 8 of 8)\n\nYour year 0,"),
+    ("b = <b", " grow", "a = ^(<b)^a; b = <b    (size 7 of 8)\n\nYear 2 goes wrong"),
+    ("b =", " grow", "a = ^(<b)^a    (size 5 of 8)\n\nYear 2 goes wrong"),
+  ] {
+    expect try_at_once(edit game, rules, command).starts_with(start)
+  }
+
+  expect game.answer("rules") == "a = ^(<b)^a    (size 5 of 8)"
+}
+
+test "the command is read as it would be on a line by itself" {
+  var game = Game.new()
+  expect try_at_once(edit game, "A=^^A", "\tGROW  ").contains("holds up every star")
+  expect try_at_once(edit game, "a = ^a;", "year\t+02")
+    .starts_with("a = ^a    (size 2 of 3)\n\nYour year 2,")
+  expect try_at_once(edit game, "a =", " Year 4")
+    .starts_with("You have no rules. The allowance is 3.\n\nYour year 4,")
+}
+
+test "rules that are too long for grow are kept" {
+  var game = Game.new()
+  listed = "a = ^^a; b = ^b    (size 5 of 3, which is 2 too many)"
+  expect try_at_once(edit game, "a = ^^a; b = ^b", " grow")
+    .starts_with("{listed}\n\nYour rules match every shed pair, but their size is 5 and")
+  expect game.answer("rules") == listed and not game.answer("herd").contains("solved")
+  expect try_at_once(edit game, "b =", " grow").contains("holds up every star")
+  expect game.answer("herd").starts_with(">  1  The Pricket  * solved\n")
+}
+
+test "a stag who has joined the herd can be tried and solved in one line" {
+  var game = game_after(["meet nrswc3tjnztsamzaguqfi2dfebkgq33sny5gcpk6fa6gekk6me5wepk6mk5gk7n5"])
+  expect try_at_once(edit game, "a = ^(<b)^a", " year 5")
+    .starts_with("a = ^(<b)^a    (size 5 of 7)\n\nYour year 5,")
+  expect try_at_once(edit game, "b = ^b", " grow").contains("Year 5. The Thorn lifts his head")
+  expect game.answer("herd").ends_with("\n> 11  The Thorn  * solved")
+}
+
+test "only grow or year can be among rules, and only at the end" {
+  game = game_after(["a = ^a"])
+  for line in [
+    "a = ^^a; look",
+    "a = ^^a; quit",
+    "a = ^^a; wild 1",
+    "grow; a = ^^a",
+    "a = ^^a; grow; year 2",
+    "a = ^^a; grow;",
+    "a = ^^a; grow = ^",
+    "a = ^^a; year 2=",
+    "a = ^^a; year2",
+    "a = ^^a; g r o w",
+  ] {
+    expect_refusal(game, line, not_a_rule)
+  }
+
+  expect idle_answer(game, "; grow").starts_with("That's neither a rule")
+  expect idle_answer(game, "make = ^^a; grow").starts_with("Type make, upright or leaning")
+  expect idle_answer(game, "meet = ^^a; grow") == "That isn't a stag's code."
+  expect idle_answer(game, "wild = ^^a; grow") == "Type wild and a number from 1 to 9999."
+}
+
+test "if the command is refused, none of the line's rules is written or erased" {
+  game = game_after(["a = ^; b = ^"])
+  expect_refusal(game, "a = ^^a; b =; grow 3", "Type grow by itself.")
+  for command in ["year", "year -1", "year 5", "year x", "year 1 2"] {
+    expect_refusal(game, "a = ^^a; b =; {command}", "Type year and a number from 0 to 4.")
+  }
+}
+
+test "year goes by the size of all the rules, once the line's are written" {
+  expect_refusal(game_after(["a = ^^a"]), each("b = ^; year 1", "b = ^; year 5"), over_allowance)
+
+  var game = game_after(["a = ^^^a"])
+  expect try_at_once(edit game, "a = ^a", " year 1").contains("Your year 1,")
+}
+
+test "a mistake in a rule comes first, and the earlier rules aren't grown" {
+  command = each("grow", "grow 3", "year 1", "year 5")
+  expect_refusal(game_after([each("a = ^^a", "a = ^^^a")]), "a = ^(<^; {command}", unclosed)
+}
+
+test "help tells of it after erasing a rule, and the welcome doesn't" {
+  expect idle_answer(Game.new(), "help").contains(
+    [
+      "  a =       erase a rule",
+      "  ; grow    end a line of rules with ; grow or ; year N, to try them at once",
+      "  grow      try your rules, year after year",
+    ].join("\n")
+  )
+  expect not Game.new().welcome().contains("; grow")
+}
