@@ -1,5 +1,7 @@
 // These tests write rules and try them in one line, as a player does.
 import ./game { Game }
+import ./model { Draft }
+import ./stags { herd }
 
 const not_a_rule = "A rule starts with one letter and an equals sign, as in a = ^a."
 const unclosed = "There's a ( with no ) after it."
@@ -138,4 +140,65 @@ test "help tells of it after erasing a rule, and the welcome doesn't" {
     ].join("\n")
   )
   expect not Game.new().welcome().contains("; grow")
+}
+
+table Blank       | text: Str {
+  nothing         | ""
+  space           | " "
+  tab             | "\t"
+  carriage_return | "\r"
+  wide_space      | "\u{2003}"
+}
+
+table Word | text: Str {
+  grow     | "grow"
+  year     | "Year"
+  look     | "look"
+}
+
+type Number = Int where -1 <= it <= 9
+type Position = Int where 0 <= it <= 9
+type Written = secret | drafts([Draft; 2]) | erased | unclosed
+
+fn Written.text(self, stag: Position) -> Text {
+  match self {
+    :secret => herd[stag].habits.text()
+    :drafts(drafts) => model.line_of(drafts.map(draft => draft.body()))
+    :erased => "a =; b ="
+    :unclosed => "a = ^; b = (<"
+  }
+}
+
+data Line { written: Written, word: Word, number: Number?, blanks: [Blank; 3] }
+
+fn Line.command(self) -> Text {
+  operand = if @number is some(number) { "{@blanks[1].text}{number}" } else { "" }
+  "{@blanks[0].text}{@word.text}{operand}{@blanks[2].text}"
+}
+
+test "one line does all that two would, or nothing if either would be refused" (
+  stag: Position,
+  lines: List<Line>,
+) {
+  var game = game_after(["stag {stag + 1}"])
+  for line in lines {
+    (rules, command) = (line.written.text(stag), line.command())
+    var twin = copy game
+    _ = twin.answer(rules)
+    shown = twin.answer(command)
+    reason: Str? = if line.written is :unclosed {
+      unclosed
+    } else if line.word is :look or shown.starts_with("That's neither") {
+      not_a_rule
+    } else if shown.starts_with("Type ") or shown == over_allowance {
+      shown
+    } else {
+      none
+    }
+
+    match reason {
+      some(expected) => expect_refusal(game, "{rules};{command}", expected)
+      none => { _ = try_at_once(edit game, rules, command) }
+    }
+  }
 }

@@ -18,6 +18,11 @@ expect_answer() {
 { printf 'a=^^'; repeat 249 '(<a)'; } | expect_answer 'tines cross'
 repeat 166 'a=^^a;' | expect_answer 'holds up every star'
 
+# Full lines that end in a command. The last is refused for its year, so the rule before it wins.
+{ printf 'a=>'; repeat 992 '^'; printf ';grow'; } | expect_answer '(size 993 of 3'
+{ repeat 165 'a=^^a;'; printf '    year 3'; } | expect_answer 'Your year 3'
+{ printf 'a = ^^a\na=^;year '; repeat 991 9; } | expect_answer 'holds up every star'
+
 # These match the shed pairs, and have a full line for each other letter. They're grown no further.
 {
   printf 'a=^^b; b=^^c\nc=^^^'
