@@ -46,6 +46,11 @@ fn Request.parse(text: Str) -> Request? {
   Request { command, operand: rest.map(words => copy words.trim()) }
 }
 
+// An equals sign after one of these commands is a mistake in that command, and not in a rule.
+fn is_line_of_rules(line: Str) -> Bool {
+  line.contains("=") and Request.parse(line)?.command is not some(:wild | :make | :meet)
+}
+
 // Splits a line of rules from the `grow` or `year` after its last semicolon, if it has one.
 fn split_off_command(line: Str) -> (Str, Request)? {
   (written, some(last)) = line.cut_last(';') else return none
@@ -111,15 +116,12 @@ pub fn Game.answer(edit self, line: Str) -> Text {
     or (split_off_command(line) is not none and result.starts_with("{@listed_rules()}\n\n"))
     or every index, attempt in old @attempts { @attempts[index].rules == attempt.rules }
 
-  parsed = Request.parse(line)
-
-  // An equals sign after one of these is a mistake in that command, and not in a rule.
-  if line.contains("=") and parsed?.command is not some(:wild | :make | :meet) {
+  if is_line_of_rules(line) {
     (written, request) = split_off_command(line) else return @write_rules(line)
     return @write_and_try(written, request) catch refused { refusal(refused.reason) }
   }
 
-  request = parsed
+  request = Request.parse(line)
     else return "That's neither a rule, such as a = ^a, nor a command. Type help to list them."
   @carry_out(request) catch refused { refused.reason }
 }
@@ -179,6 +181,8 @@ fn Game.write_rules(edit self, line: Str) -> Text {
 
 // The command is judged by the new rules, so they're written first, and taken back if it's refused.
 fn Game.write_and_try(edit self, written: Str, request: Request) -> Text {
+  claim if fails { identical(self, old self) }
+
   earlier = @attempt().rules
   @attempts[@current].rules.write(written) catch problem {
     fail Refusal { reason: problem.message }
@@ -190,6 +194,20 @@ fn Game.write_and_try(edit self, written: Str, request: Request) -> Text {
   }
 
   "{@listed_rules()}\n\n{shown}"
+}
+
+// Only the prover uses this. Once a line is split, it does just what its rules and then its command
+// would do, and it's refused exactly when one of them would be.
+pub fn is_like_two_lines(game: Game, line: Str) -> Bool {
+  claim result
+
+  (written, request) = split_off_command(line) else return true
+  var one = copy game, two = copy game
+  answer: Text? = one.write_and_try(written, request) catch _ { none }
+  two.attempts[two.current].rules.write(written) catch _ { return answer is none }
+  listed = two.listed_rules()
+  shown = two.carry_out(request) catch _ { return answer is none }
+  answer == "{listed}\n\n{shown}" and one == two
 }
 
 fn Game.listed_rules(self) -> Text {
