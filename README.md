@@ -45,6 +45,9 @@ you're stuck, and `help` for the other commands. This solves the fourth stag, wh
 
     printf 'stag 4\na = ^(<b)^a\nb = ^b\ngrow\n' | tmp/main
 
+To write rules and try them at once, end their line with `; grow` or `; year N`, as in
+`a = ^(<b)^a; b = ^b; year 2`. If a rule or the command is refused, your rules stay as they were.
+
 ## New stags
 The herd has room for 99. Nothing is saved, so keep a stag's code or number to meet him again.
 
@@ -84,6 +87,9 @@ years. Up to seven of the tines' new ends become his stars.
   are closed, each fork begins with a stroke and each tip ends its tine. They're read as the help
   says. Storing a rule replaces or erases the one for its own letter, and no other. Rules only
   change when the answer lists the new ones, so a refused line leaves them as they were.
+- **Trying in one line.** Once a line is split into rules and a last `grow` or `year`, it does just
+  what writing those rules and then giving that command would do, and gives both answers. It's
+  refused exactly when one of them would be, and then it changes nothing.
 - **Long lines.** The game never carries out more than 1000 bytes as a line.
 - **No crashes.** Once a line is read, it can't send the game into an endless loop. No input makes
   the game panic, short of a tine that's 2^62 cells long. That doesn't cover time, memory or output
@@ -95,6 +101,8 @@ years. Up to seven of the tines' new ends become his stars.
   growth, the stubs and the verdicts.
 - Splitting a line into rules, reading each one's letter, ignoring spaces and capitals, storing
   every rule on the line, counting the size and listing the rules.
+- Which lines end in a command, where they're split, and the reason that a refused one gives.
+  Generated lines are compared with the same rules and command typed on two.
 - That each line gets an answer, and each command does its job, with tabs or spaces. Generated
   sessions are compared with a plain model.
 - The pictures, and the rest of a verdict's wording, including which fault it names. Each stag's
