@@ -66,30 +66,28 @@ years. Up to seven of the tines' new ends become his stars.
 - **Crossings.** No antler has two strokes that end in one cell or make an X, or one that reaches
   the middle, where its mirror image would meet it. A stroke is refused only if it would do one of
   those, or would run back along another.
-- **Growth.** src/plan.stet says what rules call for if nothing is in the way: every tip grows once
-  a year, and a new tip waits. If that has no crossing, exactly those strokes and tips are grown,
-  for the years asked. If it has, growth ends in the first such year, a crossing is reported at a
-  cell where the plan has one, and no stroke grows that isn't in the plan.
-- **Winning.** Given the rules' size and the shed pairs, the judge gives a win exactly when the size
-  is within the allowance, no year up to the stag's last has a crossing, each shed pair is matched
-  in every cell and each star is touched.
-- **The earliest year.** When the judge names a year, that year has the fault that it names, and no
-  earlier year has any. The game's answer begins by naming that year. Rules over the allowance are
-  only judged as far as the shed pairs go.
-- **Progress.** Growing marks a stag as solved if the judge gives a win, and nothing marks him
-  unless his rules win. He then stays solved. No line changes the rules, hints or win of another
-  stag.
+- **Growth.** Every tip grows once a year, and a new tip waits for the next. If nothing crosses,
+  exactly the strokes and tips that your rules call for are grown, for the years asked. Otherwise
+  growth ends in the first year with a crossing, and reports it. No crossing is reported where there
+  isn't one, and no stroke grows that your rules don't call for.
+- **Winning.** Rules win exactly when their size is within the allowance, no year up to the stag's
+  last has a crossing, each shed pair is matched in every cell and each star is touched. Counting
+  the size and drawing the shed pairs are only tested.
+- **The earliest year.** When `grow` finds that a year goes wrong, that year does have a fault, and
+  no earlier year has any. The answer begins by naming that year.
+- **Progress.** `grow` marks a stag as solved if your rules win, and nothing marks him unless they
+  do. He then stays solved. A line can only change the rules, hints or win of the stag you're with.
 - **New stags.** Every stag who joins the herd, by any code or number, is solved by his own habits
   within his allowance. He joins at the end, unsolved and with no rules. No stag changes or leaves,
   and there are never more than 99. Unless `meet` or `wild` answers by showing a stag, it changes
   nothing. `make` can only read the game.
 - **Rules.** The symbols after an equals sign are accepted exactly when they're all known, the forks
   are closed, each fork begins with a stroke and each tip ends its tine. They're read as the help
-  says. Storing a rule replaces or erases the one for its own letter, and no other. Rules only
-  change when the answer lists the new ones, so a refused line leaves them as they were.
-- **Trying in one line.** Once a line is split into rules and a last `grow` or `year`, it does just
-  what writing those rules and then giving that command would do, and gives both answers. It's
-  refused exactly when one of them would be, and then it changes nothing.
+  says. Storing a rule replaces or erases the one for its own letter, and no other. Your rules
+  only change when the answer lists the new ones.
+- **Trying in one line.** Rules that end in `; grow` or `; year N` do just what the rules and then
+  the command would do, and give both answers. If either is refused, nothing changes. Spotting such
+  a line and telling when its command is refused are only tested.
 - **Long lines.** The game never carries out more than 1000 bytes as a line.
 - **No crashes.** Once a line is read, it can't send the game into an endless loop. No input makes
   the game panic, short of a tine that's 2^62 cells long. That doesn't cover time, memory or output
@@ -101,8 +99,9 @@ years. Up to seven of the tines' new ends become his stars.
   growth, the stubs and the verdicts.
 - Splitting a line into rules, reading each one's letter, ignoring spaces and capitals, storing
   every rule on the line, counting the size and listing the rules.
-- Which lines end in a command, where they're split, and the reason that a refused one gives.
-  Generated lines are compared with the same rules and command typed on two.
+- That rules over the allowance are only judged as far as the shed pairs go.
+- Which lines end in a command, where they're split, which commands are refused (such as `year 9`)
+  and the reason given. Generated lines are compared with the same rules and command typed on two.
 - That each line gets an answer, and each command does its job, with tabs or spaces. Generated
   sessions are compared with a plain model.
 - The pictures, and the rest of a verdict's wording, including which fault it names. Each stag's
