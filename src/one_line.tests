@@ -7,6 +7,11 @@ const not_a_rule = "A rule starts with one letter and an equals sign, as in a = 
 const unclosed = "There's a ( with no ) after it."
 const over_allowance = "Your rules are over the allowance. Shorten them first, or type grow."
 
+fn too_large(size: Int, allowance: Int) -> Text {
+  "With this line your rules would have size {size}, and the allowance is {allowance}.\n"
+    + "Shorten them, or end the line with ; grow."
+}
+
 fn game_after(lines: [Str]) -> Game {
   var game = Game.new()
   for line in lines { _ = game.answer(line) }
@@ -124,6 +129,22 @@ test "year goes by the size of all the rules, once the line's are written" {
 
   var game = game_after(["a = ^^^a"])
   expect try_at_once(edit game, "a = ^a", " year 1").contains("Your year 1,")
+}
+
+test "a line that's too large for year is told its own size, and can be sent to grow instead" {
+  var game = game_after(["a = ^^a"])
+  expect_refusal(game, "a = ^^^a; year 1", too_large(4, 3))
+  expect idle_answer(game, "rules") == "a = ^^a    (size 3 of 3)"
+  expect try_at_once(edit game, "a = ^^^a", " grow").contains("1 cell too many")
+  expect idle_answer(game, "year 1") == over_allowance
+}
+
+test "the size that a line is told counts the rules that it leaves alone" {
+  var game = game_after(["stag 4", "a = ^(<b)^a; b = ^b"])
+  expect_refusal(game, "c = ^^^^; year 9", too_large(11, 8))
+  expect try_at_once(edit game, "b = ^^b", " year 2").contains("Your year 2,")
+  expect_refusal(game, "b = ^c; year 9", "Type year and a number from 0 to 6.")
+  expect idle_answer(game, "rules") == "a = ^(<b)^a; b = ^^b    (size 8 of 8)"
 }
 
 test "a mistake in a rule comes first, and the earlier rules aren't grown" {
