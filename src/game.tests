@@ -224,6 +224,56 @@ test "whatever is typed gets an answer that's safe to print, and can be grown" (
   }
 }
 
+// All that an answer may say of "your rules". `tried` is the game as it would be if the line's
+// rules were kept, and only a remark that says "would" may go by it.
+fn true_remarks(before: Game, tried: Game, after: Game) -> List<Text> {
+  (stag, rules) = (after.stag(), after.attempt().rules)
+  allowance = "the allowance is {stag.allowance}."
+  var remarks: List<Text> = ["Your rules may have {stag.allowance} strokes and tips in all."]
+  if after == before { remarks.push("Your rules haven't changed.") }
+  if rules.size() > stag.allowance {
+    remarks.push("Your rules are over the allowance. Shorten them first, or type grow.")
+  }
+
+  if judge(stag, rules) is :too_long {
+    remarks.push(
+      "Your rules match every shed pair, but their size is {rules.size()} and {allowance}"
+    )
+  }
+
+  tried_size = tried.attempt().rules.size()
+  if after == before and tried_size > stag.allowance {
+    remarks.push("With this line your rules would have size {tried_size}, and {allowance}")
+  }
+
+  remarks
+}
+
+type Start = Int where 1 <= it <= 10
+
+test "whatever an answer says of my rules is true of the rules that I'm left with" (
+  start: Start,
+  session: List<Typed>,
+) {
+  var game = Game.new()
+  _ = game.answer("stag {start}")
+  for typed in session {
+    line = typed.line(game.stag())
+    var tried = copy game
+    _ = tried.answer(line)
+    for ending in ["", "; grow", "; grow 1", "; year 1", "; year 9", "; look"] {
+      var after = copy game
+      answer = after.answer(line + ending)
+      if answer == help() { continue }
+      for remark in answer.lines().filter(text => text.lower_ascii().contains("your rules")) {
+        expect true_remarks(game, tried, after).has(remark)
+      }
+    }
+
+    game = tried
+  }
+}
+
 type Letter = a | b | c
 type Number = Int where 1 <= it <= 12
 
