@@ -1,9 +1,7 @@
 # Notes
 
 ## Open questions
-- **Does a line of rules whose command is refused also say "Your rules haven't changed."?** It does,
-  below the command's usual reason, as in `a = ^a; year 9`. Rule 6 means that the rules weren't
-  written, and every other refused line of rules says so.
+None.
 
 ## Rules that must always hold
 1. I win with any rules that fit the allowance, match every shed pair cell for cell and touch every
@@ -22,6 +20,7 @@
 9. A refused `meet` or `wild` changes nothing, and `make` never changes anything.
 10. A line of rules that ends in a command, and is accepted, leaves the game just as its rules and
     its command would on two lines.
+11. A refusal says nothing untrue of the rules that I'm left with.
 
 ## Other rules
 - To touch a star, a tine has to grow into the star's own cell, by the stag's last year. It may grow
@@ -38,8 +37,11 @@
   word is `grow` or `year`. It's read as it would be on a line by itself. Every other part is a
   rule. The answer is the list of rules, a blank line and the command's answer.
 - Such a line is refused whole, with no list of rules, for a mistake in a rule or else for a command
-  that would be refused with the new rules. That includes `year N` for rules over the allowance.
-  Whatever `grow` finds, the rules are kept.
+  that would be refused with the new rules. The answer is the reason, and then "Your rules haven't
+  changed." Whatever `grow` finds, the rules are kept.
+- If such a line ends in `year` and would put my rules over the allowance, or leave them over it,
+  I'm told the size that they'd all have had, and to shorten them or end the line with `; grow`.
+  That comes ahead of a mistake in the year. Any other reason is the command's own.
 - A line whose first word is `make`, `meet` or `wild` is that command, even if it has an `=`.
 - Cells are compared by how they're drawn, as `|`, `/`, `-` or `\`. Tips aren't compared.
 - In a year with several faults, a crossing is reported ahead of a mismatch or a missed star.

@@ -59,7 +59,24 @@ fn split_off_command(line: Str) -> (Str, Request)? {
   (written, request)
 }
 
-type Refusal { reason: Text }
+// A refusal that's about the rules holds facts and not words, since those rules may be taken back.
+type Refusal = mistake(reason: Text) | over_allowance(size: Int, allowance: Int)
+
+fn Refusal.for_command(self) -> Text {
+  match self {
+    :mistake(reason) => reason
+    :over_allowance(_, _) => "Your rules are over the allowance. Shorten them first, or type grow."
+  }
+}
+
+fn Refusal.for_line_of_rules(self) -> Text {
+  refusal(match self {
+    :mistake(reason) => reason
+    :over_allowance(size, allowance) =>
+      "With this line your rules would have size {size}, and the allowance is {allowance}.\n"
+        + "Shorten them, or end the line with ; grow."
+  })
+}
 
 // What the player has done with one stag.
 type Attempt { rules: Rules, hints_seen: Size = 0, is_solved: Bool = false }
@@ -118,12 +135,12 @@ pub fn Game.answer(edit self, line: Str) -> Text {
 
   if is_line_of_rules(line) {
     (written, request) = split_off_command(line) else return @write_rules(line)
-    return @write_and_try(written, request) catch refused { refusal(refused.reason) }
+    return @write_and_try(written, request) catch refused { refused.for_line_of_rules() }
   }
 
   request = Request.parse(line)
     else return "That's neither a rule, such as a = ^a, nor a command. Type help to list them."
-  @carry_out(request) catch refused { refused.reason }
+  @carry_out(request) catch refused { refused.for_command() }
 }
 
 // Fails if `grow` or `year` is refused, or any command that takes nothing is given something. The
@@ -131,7 +148,7 @@ pub fn Game.answer(edit self, line: Str) -> Text {
 fn Game.carry_out(edit self, request: Request) -> Text {
   command = request.command
   if request.operand is not none and command.operand == "" {
-    fail Refusal { reason: "Type {command.name} by itself." }
+    fail Refusal.mistake("Type {command.name} by itself.")
   }
 
   operand = request.operand else ""
@@ -184,9 +201,7 @@ fn Game.write_and_try(edit self, written: Str, request: Request) -> Text {
   claim if fails { identical(self, old self) }
 
   earlier = @attempt().rules
-  @attempts[@current].rules.write(written) catch problem {
-    fail Refusal { reason: problem.message }
-  }
+  @attempts[@current].rules.write(written) catch problem { fail Refusal.mistake(problem.message) }
 
   shown = @carry_out(request) catch refused {
     @attempts[@current].rules = earlier
@@ -240,15 +255,12 @@ fn Game.grow(edit self) -> Text {
 fn Game.show_year(self, number: Int?) -> Text {
   stag = @stag()
   rules = @attempt().rules
-  if rules.size() > stag.allowance {
-    fail Refusal { reason: "Your rules are over the allowance. Shorten them first, or type grow." }
-  }
-
+  if rules.size() > stag.allowance { fail Refusal.over_allowance(rules.size(), stag.allowance) }
   if number is some(year) and 0 <= year <= stag.last_year {
     return views.one_year(stag, rules, year)
   }
 
-  fail Refusal { reason: "Type year and a number from 0 to {stag.last_year}." }
+  fail Refusal.mistake("Type year and a number from 0 to {stag.last_year}.")
 }
 
 fn Game.give_hint(edit self) -> Text {

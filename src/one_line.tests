@@ -125,7 +125,7 @@ test "if the command is refused, none of the line's rules is written or erased" 
 }
 
 test "year goes by the size of all the rules, once the line's are written" {
-  expect_refusal(game_after(["a = ^^a"]), each("b = ^; year 1", "b = ^; year 5"), over_allowance)
+  expect_refusal(game_after(["a = ^^a"]), each("b = ^; year 1", "b = ^; year 5"), too_large(4, 3))
 
   var game = game_after(["a = ^^^a"])
   expect try_at_once(edit game, "a = ^a", " year 1").contains("Your year 1,")
@@ -197,6 +197,12 @@ fn Line.command(self) -> Text {
   "{@blanks[0].text}{@word.text}{operand}{@blanks[2].text}"
 }
 
+// Counts the strokes and tips in a list of rules. Each rule's own letter comes with an equals sign.
+fn size_in(listed: Str) -> Int {
+  (rules, _) = listed.cut_text("(size ")
+  rules.bytes.count(byte => byte is '^' | '<' | '>' | 'a'..='z') - rules.count("=")
+}
+
 test "one line does all that two would, or nothing if either would be refused" (
   stag: Position,
   lines: List<Line>,
@@ -205,13 +211,15 @@ test "one line does all that two would, or nothing if either would be refused" (
   for line in lines {
     (rules, command) = (line.written.text(stag), line.command())
     var twin = copy game
-    _ = twin.answer(rules)
+    listed = twin.answer(rules)
     shown = twin.answer(command)
-    reason: Str? = if line.written is :unclosed {
+    reason: Text? = if line.written is :unclosed {
       unclosed
     } else if line.word is :look or shown.starts_with("That's neither") {
       not_a_rule
-    } else if shown.starts_with("Type ") or shown == over_allowance {
+    } else if shown == over_allowance {
+      too_large(size_in(listed), herd[stag].allowance)
+    } else if shown.starts_with("Type ") {
       shown
     } else {
       none
