@@ -21,6 +21,7 @@ None.
 10. A line of rules that ends in a command, and is accepted, leaves the game just as its rules and
     its command would on two lines.
 11. A refusal says nothing untrue of the rules that I'm left with.
+12. An answer only sends me to an X that's drawn where it says.
 
 ## Other rules
 - To touch a star, a tine has to grow into the star's own cell, by the stag's last year. It may grow
@@ -57,6 +58,8 @@ None.
 - A picture shows 36 cells each way from the top of the head, and says so if it leaves any out.
   Everything is judged, whether or not it's shown. For a stag who reaches the edge of the sky, that
   can leave a tip's letter out of `year N`, but none of his own bone or stars.
+- `grow` and `make` name a year's first crossing, and say "out of the picture" in place of "marked
+  X" if that one isn't shown, even if another is. `year N` says it in place of "at X" if none is.
 - Each stag keeps his own rules and hints until the game ends. Once he's solved, he stays solved.
 - Nothing is saved. Every stag is open from the start.
 - `make` takes habits of size 1 to 30, whatever the current allowance, and their size is the new

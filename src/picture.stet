@@ -42,6 +42,8 @@ pub fn Picture.put(edit self, cell: Cell, mark: Char) {
   }
 }
 
+pub fn Picture.shows(self, cell: Cell, mark: Char) -> Bool { @marks.get(cell) == mark }
+
 pub fn Picture.put_on_both_sides(edit self, cells: [Cell], mark: Char) {
   for cell in cells {
     @put(cell, mark)

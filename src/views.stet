@@ -47,7 +47,9 @@ pub fn one_year(stag: Stag, rules: Rules, year: Int) -> Text {
   heading = if growth.crossings.is_empty() {
     "Your year {year}, with a letter at each tip of the right antler:"
   } else {
-    "Your tines cross in year {growth.year}, at X, and nothing grows after that:"
+    is_drawn = growth.crossings.any(cell => picture.shows(cell, 'X'))
+    directions = if is_drawn { "at X" } else { "out of the picture" }
+    "Your tines cross in year {growth.year}, {directions}, and nothing grows after that:"
   }
 
   paragraphs([heading, picture.chart(), "A star is * once it's touched, and ? until then."])
@@ -115,8 +117,9 @@ fn crossing(stub: Stub, rules: Rules, year: Int) -> Text {
   picture.put_on_both_sides(growth.crossings, 'X')
   first = growth.crossings[0]
   what = if first.column == 0 { "the two antlers meet" } else { "tines cross" }
+  directions = if picture.shows(first, 'X') { "marked X" } else { "out of the picture" }
   paragraphs([
-    "Year {year} goes wrong: {what} at {place(first)}, marked X.",
+    "Year {year} goes wrong: {what} at {place(first)}, {directions}.",
     gallery([year_before(stub, rules, year), Panel { caption: "your year {year}", picture }]),
   ])
 }
