@@ -23,6 +23,10 @@ repeat 166 'a=^^a;' | expect_answer 'holds up every star'
 { repeat 165 'a=^^a;'; printf '    year 3'; } | expect_answer 'Your year 3'
 { printf 'a = ^^a\na=^;year '; repeat 991 9; } | expect_answer 'holds up every star'
 
+# The largest line that's too large for year, and the furthest crossing that a line can make.
+{ printf 'a=^^a\nb='; repeat 991 '^'; printf ';year 1'; } | expect_answer 'would have size 994,'
+{ printf 'a='; repeat 994 '^'; printf '(^)^'; } | expect_answer 'row 996, column 2, out of the'
+
 # These match the shed pairs, and have a full line for each other letter. They're grown no further.
 {
   printf 'a=^^b; b=^^c\nc=^^^'
