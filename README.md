@@ -62,6 +62,10 @@ name of up to 30 ASCII letters, digits and spaces. His allowance is the size of 
 may be up to 30. He has to stay within 36 rows and columns, never cross, and grow after his shed
 years. Up to seven of the tines' new ends become his stars.
 
+The wild stags never change, since players know them by number, and they have two limits:
+- Some, like `wild 110`, have a habit that only the stars settle, with no warning and no hints.
+- Some numbers, like 120 and 123, give the same puzzle under different names.
+
 ## What's proved
 - **Crossings.** No antler has two strokes that end in one cell or make an X, or one that reaches
   the middle, where its mirror image would meet it. A stroke is refused only if it would do one of
@@ -102,11 +106,15 @@ years. Up to seven of the tines' new ends become his stars.
 - That rules over the allowance are only judged as far as the shed pairs go.
 - Which lines end in a command, where they're split, which commands are refused (such as `year 9`)
   and the reason given. Generated lines are compared with the same rules and command typed on two.
+- That what an answer says of "your rules" is true of the rules that you're left with, even if it
+  refuses your line. That's checked on generated sessions.
 - That each line gets an answer, and each command does its job, with tabs or spaces. Generated
   sessions are compared with a plain model.
 - The pictures, and the rest of a verdict's wording, including which fault it names. Each stag's
   puzzle and victory are read back from the text, and every shed pair and star is compared with the
   model, cell for cell. The help's example is read back and compared with what the game grows.
+- That an answer only sends you to an X that's drawn where it says, and otherwise says that the
+  crossing is out of the picture. The X's are read back, at each edge and on generated rules.
 - Which stars `year N` shows as touched. They're read back, and compared with the model's bone and
   with the stars that `grow` lists as missed.
 - That the first ten stags can be solved, which a script does in the built program.

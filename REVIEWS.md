@@ -46,3 +46,8 @@ Both keep to the wild stags' rules. The two questions above are still open too.
    they give no warning and no hints. Is that the puzzle that was wanted?
 2. **Different numbers can give the same puzzle.** `wild 120` and `wild 123` differ only in name.
    Of the 9999, 1,496 repeat the habits, stub and years of a lower number.
+
+## What the owner decided
+All four questions above are settled. A refused `; year N` has words of its own, and a crossing
+that isn't drawn is said to be out of the picture. The wild stags stay as they are, and README.md
+gives their two limits.
