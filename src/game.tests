@@ -21,6 +21,19 @@ test "a refused line says why, and changes nothing" {
   expect play(["a = ^", each("a = <; b = |", "clear all", "a <"), "rules"]).starts_with("a = ^ ")
 }
 
+test "each mistake in a rule has its own words, whether or not a command follows it" {
+  (line, reason) = each(
+    ("a = ^|", "After the equals sign, use only ^ < > ( ) and letters."),
+    ("a = ^a^", "A tip ends its tine, so nothing can follow it. For a second tine, write (<b)a."),
+    ("b = ^; a = (b)a", "A fork has to begin with a stroke, as in (<b)."),
+    ("a = ^)", "There's a ) with no ( before it."),
+  )
+
+  typed = line + each("", "; grow")
+  expect play(["a = ^a", typed]) == "{reason}\nYour rules haven't changed."
+  expect play(["a = ^a", typed, "rules"]) == "a = ^a    (size 2 of 3)"
+}
+
 test "a mistake can be mended and grown again" {
   expect play(["a = ^^", "grow"]).starts_with("Year 2 goes wrong")
   expect play(["a = ^^", "grow", "a = ^^a", "grow"]).contains("holds up every star")
@@ -90,7 +103,9 @@ test "each stag keeps his own rules" {
 test "a stag's number has to be in range, and other commands take none" {
   line = each("stag", "stag 0", "stag 11", "stag -1", "stag two", "stag 99999999999999999999")
   expect play([line]) == "Type stag and a number from 1 to 10."
-  expect play(["grow 3"]) == "Type grow by itself."
+  for (name, operand) in [("grow", "3"), ("hint", "2"), ("clear", "all"), ("quit", "now")] {
+    expect play(["{name} {operand}"]) == "Type {name} by itself."
+  }
 }
 
 test "a tab can follow a command's name" {
@@ -151,6 +166,13 @@ test "hints come one at a time, and fit the page" {
 
   lines = play([visit, "hint", "hint", "hint"])
   expect lines.lines().size == 2 and lines.lines().all(line => line.size < 80)
+}
+
+test "each stag's hints are numbered, and start from his first" {
+  first = "1/2 Follow the lowest tine from one year to the next. It has a tip of its own."
+  second = "2/2 End the fork with a new letter, as in (<b), and give b a rule."
+  expect play(["hint", "stag 4", "hint"]) == first
+  expect play(["hint", "stag 4", "hint", "hint"]) == "{first}\n{second}"
 }
 
 test "a year shows the player's own antlers, right or wrong" {

@@ -18,6 +18,12 @@ test "nothing is read after quit" with scenarios {
   })
 }
 
+test "a quit that's refused doesn't end the game" with scenarios {
+  scenarios.run(main, autostart: false, () => {
+    expect_answers("quit now\nquit\nrules\n", ["Type quit by itself.", "The herd moves on."])
+  })
+}
+
 test "blank lines, CR LF and a missing last newline make no difference" with scenarios {
   scenarios.run(main, autostart: false, () => {
     plain = run_command("", input: "a = ^^a\ngrow\n")
@@ -147,6 +153,8 @@ test "a line that arrives in pieces is measured whole, and answered before the n
 test "the command takes no arguments but --help" with scenarios {
   scenarios.run(main, autostart: false, () => {
     expect run_command("--help").stdout.contains("usage")
-    expect run_command("3").exit_code == 2
+
+    refused = run_command("3")
+    expect refused.exit_code == 2 and refused.stdout == "" and refused.stderr.contains("operands")
   })
 }

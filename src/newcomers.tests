@@ -275,6 +275,23 @@ test "wild meets the same stag as his code does, whoever made it" {
   expect idle_answer(game, "WILD\t00{number}") == idle_answer(game, by_code)
 }
 
+test "a wild stag may have a habit that only his stars settle" {
+  var game = game_after(["wild 110"])
+  missed = game.answer("a = ^^(>b)(<c)a; b = ^c; c = ^; grow")
+  expect missed.contains("Year 5 goes wrong: every shed pair matches")
+  expect missed.ends_with("On the right antler:\n  ?  row 3, column 9\n  ?  row 5, column 10")
+  expect idle_answer(game, "hint") == "He has no hints."
+  expect game.answer("b = ^b; grow").contains("Year 5. Wild 110 lifts his head")
+
+  _ = game.answer("stag 1")
+  arrival = game.answer("wild +0110")
+  expect arrival.ends_with("\na = ^^(>b)(<c)a; b = ^b; c = ^    (size 10 of 10)")
+
+  code = "nrswc3tjnztsamzaguqfo2lmmqqdcmjqhjqt2xs6fa7gekjihrrssyj3mi6v4yr3mm6v53pitasq"
+  expect idle_answer(game, "meet {code}") == arrival
+  expect game.answer("herd").ends_with("The Monarch\n> 11  Wild 110  * solved")
+}
+
 test "a wild stag's number has to be in range" {
   game = game_after(["wild 2", "a = ^^a"])
   for text in ["", "0", "-1", "10000", "deer", "1 2", "= 1", "99999999999999999999"] {

@@ -133,6 +133,13 @@ test "a mismatch names only the kinds of difference that it has" {
   expect shown(2, "a = ^(<>)^a").contains("\n  ?  1 cell missing\n  #  1 cell too many")
 }
 
+test "a mismatch's legend counts the cells beyond the picture too" {
+  text = shown(1, "a = {"^".repeat(40)}")
+  (pictures, legend) = text.cut_text("On the right antler:\n")
+  expect pictures.contains("(Some of it is out of the picture.)") and pictures.count("#") == 33
+  expect legend == "  #  38 cells too many"
+}
+
 test "a crossing is marked and placed" {
   expect shown(1, "a = ^(<^^)a")
     .starts_with("Year 1 goes wrong: the two antlers meet at row 4, column 0, marked X.")
@@ -342,12 +349,31 @@ test "a stag's last year shows a ? exactly where grow says that a star is missed
 }
 
 test "missed stars are marked and listed, and the others are held" {
-  text = shown(8, "a = ^(<b)>^<a; b = ^b")
-  expect text.starts_with("Year 5 goes wrong: every shed pair matches")
-  expect text.count("*") == 2 and text.ends_with("  ?  row 8, column 6\n  ?  row 8, column 8")
-
-  // One is in the heading. Four stars are on both sides, and listed.
-  expect text.count("?") == 1 + 4 * 3
+  expect shown(8, "a = ^(<b)>^<a; b = ^b") == drawn([
+    `Year 5 goes wrong: every shed pair matches, but he misses the stars marked ?.`,
+    "",
+    `                          0    5    10   15   20`,
+    `11  *  |                  .    .    .    .   |. *`,
+    `10   --\   |              .    .    .    |   /--`,
+    ` 9      \  |   |          .    .    .|   |  / .`,
+    ` 8       --\   |  ?|?     .    .?|? .|   /--  .`,
+    ` 7          \  |   |   |  .  | . |  .|  /.    .`,
+    ` 6           --\   |  ?|? . ?|?. |  ./-- .    .`,
+    ` 5              \  |   |  .  | . |  /    .    .`,
+    ` 4               --\   |  .  | . /--.    .    .`,
+    ` 3                  \  |  .  | ./   .    .    .`,
+    ` 2                   --\  .  /--    .    .    .`,
+    ` 1                      \ . /  .    .    .    .`,
+    `                      <\.---./>`,
+    `                        \o o/`,
+    `                         (_)`,
+    "",
+    `On the right antler:`,
+    `  ?  row 6, column 2`,
+    `  ?  row 6, column 4`,
+    `  ?  row 8, column 6`,
+    `  ?  row 8, column 8`,
+  ])
 }
 
 expect shown(1, "a = ^^a; b = ^^").contains("their size is 5 and the allowance is 3.")
