@@ -2,6 +2,7 @@
 import ./code
 import ./design { Design, max_last_year, max_name_size }
 import ./judge { judge }
+import ./refusal { Refusal }
 import ./rules { Rules }
 import ./stags { Stag }
 import ./views
@@ -12,6 +13,10 @@ const how_to_make = """
   Type make, upright or leaning, his shed years, a later last year up to {max_last_year},
   and a name of up to {max_name_size} letters, digits and spaces.
   """
+
+const not_understood =
+  "That's neither a rule, such as a = ^a, nor a command. Type help to list them."
+
 const finale = "The whole herd stands under the sky, and not one star is left to fall."
 const max_herd_size = 99
 
@@ -57,25 +62,6 @@ fn split_off_command(line: Str) -> (Str, Request)? {
   request = try Request.parse(last)
   if last.contains("=") or request.command is not :grow | :year { return none }
   (written, request)
-}
-
-// A refusal that's about the rules holds facts and not words, since those rules may be taken back.
-type Refusal = mistake(reason: Text) | over_allowance(size: Int, allowance: Int)
-
-fn Refusal.for_command(self) -> Text {
-  match self {
-    :mistake(reason) => reason
-    :over_allowance(_, _) => "Your rules are over the allowance. Shorten them first, or type grow."
-  }
-}
-
-fn Refusal.for_line_of_rules(self) -> Text {
-  refusal(match self {
-    :mistake(reason) => reason
-    :over_allowance(size, allowance) =>
-      "With this line your rules would have size {size}, and the allowance is {allowance}.\n"
-        + "Shorten them, or end the line with ; grow."
-  })
 }
 
 // What the player has done with one stag.
@@ -133,22 +119,27 @@ pub fn Game.answer(edit self, line: Str) -> Text {
     or (split_off_command(line) is not none and result.starts_with("{@listed_rules()}\n\n"))
     or every index, attempt in old @attempts { @attempts[index].rules == attempt.rules }
 
-  if is_line_of_rules(line) {
-    (written, request) = split_off_command(line) else return @write_rules(line)
-    return @write_and_try(written, request) catch refused { refused.for_line_of_rules() }
+  @act_on(line) catch refused {
+    if is_line_of_rules(line) { refused.for_line_of_rules() } else { refused.for_command() }
   }
-
-  request = Request.parse(line)
-    else return "That's neither a rule, such as a = ^a, nor a command. Type help to list them."
-  @carry_out(request) catch refused { refused.for_command() }
 }
 
-// Fails if `grow` or `year` is refused, or any command that takes nothing is given something. The
-// other refusals are ordinary answers.
+fn Game.act_on(edit self, line: Str) -> Text {
+  claim if fails { identical(self, old self) }
+
+  if not is_line_of_rules(line) {
+    return @carry_out(Request.parse(line) else fail Refusal.because(not_understood))
+  }
+
+  if split_off_command(line) is some((written, request)) { return @write_and_try(written, request) }
+  @write_rules(line)
+  @listed_rules()
+}
+
 fn Game.carry_out(edit self, request: Request) -> Text {
   command = request.command
   if request.operand is not none and command.operand == "" {
-    fail Refusal.mistake("Type {command.name} by itself.")
+    fail Refusal.because("Type {command.name} by itself.")
   }
 
   operand = request.operand else ""
@@ -189,11 +180,8 @@ fn help() -> Text {
   text
 }
 
-pub fn refusal(reason: Str) -> Text { "{reason}\nYour rules haven't changed." }
-
-fn Game.write_rules(edit self, line: Str) -> Text {
-  @attempts[@current].rules.write(line) catch problem { return refusal(problem.message) }
-  @listed_rules()
+fn Game.write_rules(edit self, written: Str) {
+  @attempts[@current].rules.write(written) catch problem { fail Refusal.because(problem.message) }
 }
 
 // The command is judged by the new rules, so they're written first, and taken back if it's refused.
@@ -201,7 +189,7 @@ fn Game.write_and_try(edit self, written: Str, request: Request) -> Text {
   claim if fails { identical(self, old self) }
 
   earlier = @attempt().rules
-  @attempts[@current].rules.write(written) catch problem { fail Refusal.mistake(problem.message) }
+  @write_rules(written)
 
   shown = @carry_out(request) catch refused {
     @attempts[@current].rules = earlier
@@ -260,7 +248,7 @@ fn Game.show_year(self, number: Int?) -> Text {
     return views.one_year(stag, rules, year)
   }
 
-  fail Refusal.mistake("Type year and a number from 0 to {stag.last_year}.")
+  fail Refusal.because("Type year and a number from 0 to {stag.last_year}.")
 }
 
 fn Game.give_hint(edit self) -> Text {
@@ -286,13 +274,16 @@ fn Game.arrival(self) -> Text {
   if @attempt().rules.size() == 0 { @look() } else { "{@look()}\n{@listed_rules()}" }
 }
 
-fn Game.visit(edit self, number: Int?) -> Text {
-  if number is some(chosen) and 1 <= chosen <= @herd.size {
-    @current = chosen - 1
-    return @arrival()
-  }
+fn Game.go_to(edit self, index: Int) -> Text {
+  proved require 0 <= index < @herd.size
 
-  "Type stag and a number from 1 to {@herd.size}."
+  @current = index
+  @arrival()
+}
+
+fn Game.visit(edit self, number: Int?) -> Text {
+  if number is some(chosen) and 1 <= chosen <= @herd.size { return @go_to(chosen - 1) }
+  fail Refusal.because("Type stag and a number from 1 to {@herd.size}.")
 }
 
 // Searches from the stag after this one, around the herd and back to him.
@@ -318,36 +309,37 @@ fn Game.next_unsolved(self) -> Int? {
 
 fn Game.visit_next(edit self) -> Text {
   index = @next_unsolved() else return finale
-  @visit(index + 1)
+  @go_to(index)
 }
 
 fn Game.make(self, words: Str) -> Text {
-  design = Design.parse(words, @attempt().rules) else return how_to_make
-  views.invitation(design.stag()) catch flaw { views.rejection(design, flaw) }
+  design = Design.parse(words, @attempt().rules) else fail Refusal.because(how_to_make)
+  stag = design.stag() catch flaw { fail Refusal.because(views.rejection(design, flaw)) }
+  views.invitation(stag)
 }
 
 // A stag has just one code, so equal stags are those that came from the same code.
 fn Game.meet(edit self, take stag: Stag) -> Text {
   proved require judge(stag, stag.habits) is :won
-  claim result == @arrival() or identical(self, old self)
+  claim if succeeds { result == @arrival() } else { identical(self, old self) }
 
-  if @herd.find(stag) is some(index) { return @visit(index + 1) }
-  if @herd.size == max_herd_size { return "The herd is full." }
+  if @herd.find(stag) is some(index) { return @go_to(index) }
+  if @herd.size == max_herd_size { fail Refusal.because("The herd is full.") }
   @herd.push(stag)
   @attempts.push(Attempt { rules: Rules.new() })
-  @visit(@herd.size)
+  @go_to(@herd.size - 1)
 }
 
 fn Game.meet_by_code(edit self, typed: Str) -> Text {
-  claim result == @arrival() or identical(self, old self)
+  claim if succeeds { result == @arrival() } else { identical(self, old self) }
 
-  if code.decode(typed) is some(stag) { return @meet(stag) }
-  "That isn't a stag's code."
+  stag = code.decode(typed) else fail Refusal.because("That isn't a stag's code.")
+  @meet(stag)
 }
 
 fn Game.meet_wild(edit self, number: Int?) -> Text {
-  claim result == @arrival() or identical(self, old self)
+  claim if succeeds { result == @arrival() } else { identical(self, old self) }
 
   if number is some(chosen) and wild.stag(chosen) is some(stag) { return @meet(stag) }
-  "Type wild and a number from 1 to {wild.last_number}."
+  fail Refusal.because("Type wild and a number from 1 to {wild.last_number}.")
 }

@@ -4,9 +4,10 @@
 import cli
 import io
 import streams { LineTooLong }
-import ./game { Game, refusal }
+import ./game { Game }
 import ./grid { off_the_grid }
 import ./input { Input, max_line_bytes }
+import ./refusal { with_rules_unchanged }
 
 // A puzzle about how antlers branch. It explains itself when it starts.
 data Options {}
@@ -31,7 +32,7 @@ fn main() -> u8 {
       match error {
         io.Error(problem) => return io.report(2, "antlers: {problem}")
         LineTooLong(_) => {
-          say(refusal("That line is too long. The most is {max_line_bytes} bytes."))
+          say(with_rules_unchanged("That line is too long. The most is {max_line_bytes} bytes."))
           continue
         }
       }
