@@ -1,7 +1,9 @@
 // A session of the game, which answers each line that the player types. It uses no ports.
 import ./code
+import ./command { Command, Request }
 import ./design { Design, max_last_year, max_name_size }
 import ./judge { judge }
+import ./line { Line }
 import ./refusal { Refusal }
 import ./rules { Rules }
 import ./stags { Stag }
@@ -19,50 +21,6 @@ const not_understood =
 
 const finale = "The whole herd stands under the sky, and not one star is left to fall."
 const max_herd_size = 99
-
-// `operand` is what the help shows after the command. It's empty if the command takes nothing.
-table Command | operand: Str | purpose: Str {
-  grow        | ""           | "try your rules, year after year"
-  year        | "N"          | "show your antlers in year N, with their tips"
-  look        | ""           | "show the shed pairs and the stars again"
-  rules       | ""           | "list your rules"
-  clear       | ""           | "erase all your rules"
-  hint        | ""           | "get a hint, and then another"
-  herd        | ""           | "list the stags"
-  stag        | "N"          | "go to stag N"
-  next        | ""           | "go to the next stag that isn't solved"
-  wild        | "N"          | "meet wild stag N, from 1 to 9999"
-  make        | "..."        | "make a stag from your rules, as in make leaning 3 5 The Thorn"
-  meet        | "CODE"       | "meet a stag that somebody made"
-  help        | ""           | "explain the game"
-  quit        | ""           | "leave"
-}
-
-fn Command.usage(self) -> Text { "{@name} {@operand}" }
-
-// A command as it was typed, with whatever came after its name.
-type Request { command: Command, operand: Text? }
-
-// Returns none unless the first word is a command.
-fn Request.parse(text: Str) -> Request? {
-  spaced = text.replace("\t", " ")
-  (word, rest) = spaced.trim().cut(' ')
-  command = try Command.from_name(word.lower_ascii())
-  Request { command, operand: rest.map(words => copy words.trim()) }
-}
-
-// An equals sign after one of these commands is a mistake in that command, and not in a rule.
-fn is_line_of_rules(line: Str) -> Bool {
-  line.contains("=") and Request.parse(line)?.command is not some(:wild | :make | :meet)
-}
-
-// Splits a line of rules from the `grow` or `year` after its last semicolon, if it has one.
-fn split_off_command(line: Str) -> (Str, Request)? {
-  (written, some(last)) = line.cut_last(';') else return none
-  request = try Request.parse(last)
-  if last.contains("=") or request.command is not :grow | :year { return none }
-  (written, request)
-}
 
 // What the player has done with one stag.
 type Attempt { rules: Rules, hints_seen: Size = 0, is_solved: Bool = false }
@@ -111,29 +69,36 @@ pub fn Game.welcome(self) -> Text {
     + "Type a rule, such as a = ^a, and then grow. Type help for the other commands."
 }
 
-pub fn Game.answer(edit self, line: Str) -> Text {
+pub fn Game.answer(edit self, text: Str) -> Text {
   claim terminates
 
   // The rules never change unless the answer lists the new ones, so a refusal leaves them alone.
   claim result == @listed_rules()
-    or (split_off_command(line) is not none and result.starts_with("{@listed_rules()}\n\n"))
+    or (Line.parse(text) is :rules_and_command(_, _)
+      and result.starts_with("{@listed_rules()}\n\n"))
     or every index, attempt in old @attempts { @attempts[index].rules == attempt.rules }
 
+  line = Line.parse(text)
   @act_on(line) catch refused {
-    if is_line_of_rules(line) { refused.for_line_of_rules() } else { refused.for_command() }
+    match line {
+      :rules(_) | :rules_and_command(_, _) => refused.for_line_of_rules()
+      :command(_) | :unknown => refused.for_command()
+    }
   }
 }
 
-fn Game.act_on(edit self, line: Str) -> Text {
+fn Game.act_on(edit self, line: Line) -> Text {
   claim if fails { identical(self, old self) }
 
-  if not is_line_of_rules(line) {
-    return @carry_out(Request.parse(line) else fail Refusal.because(not_understood))
+  match line {
+    :rules(written) => {
+      @write_rules(written)
+      @listed_rules()
+    }
+    :rules_and_command(written, request) => @write_and_try(written, request)
+    :command(request) => @carry_out(request)
+    :unknown => fail Refusal.because(not_understood)
   }
-
-  if split_off_command(line) is some((written, request)) { return @write_and_try(written, request) }
-  @write_rules(line)
-  @listed_rules()
 }
 
 fn Game.carry_out(edit self, request: Request) -> Text {
@@ -174,7 +139,7 @@ fn help() -> Text {
   text.add("  a = ^a    write a rule, or several with ; between them\n  a =       erase a rule")
   text.add("\n  ; grow    end a line of rules with ; grow or ; year N, to try them at once")
   for command in Command.all {
-    text.add("\n  {command.usage().pad_end(10)}{command.purpose}")
+    text.add("\n  {"{command.name} {command.operand}".pad_end(10)}{command.purpose}")
   }
 
   text
@@ -204,7 +169,7 @@ fn Game.write_and_try(edit self, written: Str, request: Request) -> Text {
 pub fn is_like_two_lines(game: Game, line: Str) -> Bool {
   claim result
 
-  (written, request) = split_off_command(line) else return true
+  :rules_and_command(written, request) = Line.parse(line) else return true
   var one = copy game, two = copy game
   answer: Text? = one.write_and_try(written, request) catch _ { none }
   two.attempts[two.current].rules.write(written) catch _ { return answer is none }
