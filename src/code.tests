@@ -1,8 +1,6 @@
 import ./growth { Stub }
 import ./model { Draft }
-
-const thorn = "nrswc3tjnztsamzaguqfi2dfebkgq33sny5gcpk6fa6gekk6me5wepk6mk5gk7n5"
-const spike = "ovyhe2lhnb2camjagiqfg4djnnssamr2me6v4ym24y2hm"
+import ./player { spike, thorn }
 
 fn made(words: Str, line: Str) -> Stag {
   (Design.parse(words, Rules.parse(line)) else panic("the words are good")).stag()

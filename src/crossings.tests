@@ -1,20 +1,14 @@
 // These tests follow an answer's directions to a crossing, as a player does.
-import ./game { Game }
 import ./growth { Stub }
 import ./model { Draft, Point, Remains }
+import ./player { play, read_chart }
 import ./rules { Rules }
 import ./stags { herd }
 import ./views
 
-fn answer_to(lines: [Str]) -> Text {
-  var game = Game.new(), answer = ""
-  for line in lines { answer = game.answer(line) }
-  answer
-}
-
 // Returns the answer's first line, and how many X's are drawn below it.
 fn heading_and_marks(lines: [Str]) -> (Text, Int) {
-  answer = answer_to(lines)
+  answer = play(lines)
   heading = answer.lines()[0]
   (heading, answer.count("X") - heading.count("X"))
 }
@@ -55,26 +49,8 @@ fn first_crossing(leans: Bool, bodies: [Text]) -> (Int, Remains) {
   panic("the answer told of a crossing")
 }
 
-// Returns the cell of each X below the heading, given where in the text row 0, column 0 is.
-fn marked_cells(lines: [Str], across: Int, down: Int) -> List<Point> {
-  var cells = List<Point>()
-  for y in 1..lines.size {
-    for x, char in lines[y].char_list() {
-      if char == 'X' { cells.push((x - across, down - y)) }
-    }
-  }
-
-  cells
-}
-
-// A chart's rulers say where its cells are.
-fn marked_in_chart(lines: [Str]) -> List<Point> {
-  ruler = lines.first_where(line => line.trim().starts_with("0")) else panic("it has a ruler")
-  row_one = lines.find_where(line => line.starts_with(" 1 ")) else panic("it shows the stubs")
-  marked_cells(lines, ruler.find_or_end('0'), row_one + 1)
-}
-
-// The last picture is centered over its caption, and ends with the muzzle or whatever hangs lower.
+// Returns the cell of each X below the heading. The last picture is centered over its caption, and
+// ends with the muzzle or whatever hangs lower.
 fn marked_in_gallery(lines: [Str], remains: Remains) -> List<Point> {
   var bottom = -2
   for (column, row) in remains.lines.map(line => line.to) + remains.stops {
@@ -82,7 +58,15 @@ fn marked_in_gallery(lines: [Str], remains: Remains) -> List<Point> {
   }
 
   middle = lines[lines.size - 1].size - "your year N".size / 2 - 1
-  marked_cells(lines, middle, lines.size - 2 + bottom)
+  row_zero = lines.size - 2 + bottom
+  var cells = List<Point>()
+  for y in 1..lines.size {
+    for x, char in lines[y].char_list() {
+      if char == 'X' { cells.push((x - middle, row_zero - y)) }
+    }
+  }
+
+  cells
 }
 
 // An answer that tells of a crossing sends the player to an X if it's drawn there, and else says
@@ -97,11 +81,11 @@ fn expect_true_directions(answer: Str, leans: Bool, bodies: [Text]) {
 
   (year, remains) = first_crossing(leans, bodies)
   if heading.starts_with("Your") {
-    marked = marked_in_chart(lines)
-    is_drawn = remains.stops.any(stop => marked.has(stop))
+    seen = read_chart(answer)
+    is_drawn = remains.stops.any(stop => seen.get(stop) == 'X')
     directions = if is_drawn { "at X" } else { "out of the picture" }
     expect heading == "Your tines cross in year {year}, {directions}, and nothing grows after that:"
-    expect is_drawn or marked.is_empty()
+    expect is_drawn or not answer.contains("X")
   } else {
     (column, row) = remains.stops[0]
     is_drawn = marked_in_gallery(lines, remains).has((column, row))
@@ -121,7 +105,7 @@ test "at every edge of the picture, an X that I'm sent to is drawn where I'm tol
     far = "({bearing}{straight(length)}(^)^)"
     for body in [far, far + near, near + far] {
       rules = "a = {body}"
-      expect_true_directions(answer_to([rules, "grow"]), false, [body])
+      expect_true_directions(play([rules, "grow"]), false, [body])
       expect_true_directions(views.one_year(herd[0], Rules.parse(rules), 1), false, [body])
     }
   }
@@ -129,10 +113,10 @@ test "at every edge of the picture, an X that I'm sent to is drawn where I'm tol
 
 // Tries each command that can tell of a crossing, with a stag whose allowance is the largest.
 fn checked_answers(stub: Stub, bodies: [Text]) -> List<Text> {
-  roomy = answer_to(["a = ^a; z = {straight(28)}", "make {stub.name} 4 5 Roomy"]).lines().last()
+  roomy = play(["a = ^a; z = {straight(28)}", "make {stub.name} 4 5 Roomy"]).lines().last()
     else panic("every line gets an answer")
   commands: List<Text> = ["grow", "year 5", "make {stub.name} 4 5 A"]
-  answers = commands.map(command => answer_to([roomy, model.line_of(bodies), command]))
+  answers = commands.map(command => play([roomy, model.line_of(bodies), command]))
   for answer in answers { expect_true_directions(answer, stub is :leaning, bodies) }
   answers
 }

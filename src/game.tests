@@ -1,13 +1,7 @@
 import ./growth { grow }
 import ./model { Draft, Point }
+import ./player { game_after, play }
 import ./stags { herd }
-
-// Returns the answer to the last line.
-fn play(lines: [Str]) -> Text {
-  var game = Game.new(), answer = ""
-  for line in lines { answer = game.answer(line) }
-  answer
-}
 
 test "rules are listed with their size as they're written" {
   expect play(["a=^b", "B = ^"]) == "a = ^b; b = ^    (size 3 of 3)"
@@ -144,8 +138,7 @@ test "a stag isn't solved by rules that match his shed pairs, and then miss a st
     (9, "a = ^^(<<b)^a; b = ^b", "Year 4 goes wrong: the two antlers meet"),
   )
 
-  var game = Game.new()
-  for typed in ["stag {number}", line] { _ = game.answer(typed) }
+  var game = game_after(["stag {number}", line])
   answer = game.answer("grow")
   expect answer.starts_with(heading) and not answer.contains("Type next")
   expect not game.answer("herd").contains("solved")
@@ -189,8 +182,7 @@ test "a tine that hangs beside the head is shown whole, with its letter beyond i
 test "each of a stag's years can be shown, and no later one" {
   number = each(1..=herd.size)
   stag = herd[number - 1]
-  var game = Game.new()
-  for line in ["stag {number}", stag.habits.text()] { _ = game.answer(line) }
+  var game = game_after(["stag {number}", stag.habits.text()])
   for year in 0..=stag.last_year {
     expect game.answer("year {year}") == views.one_year(stag, stag.habits, year)
   }
@@ -277,8 +269,7 @@ test "whatever an answer says of my rules is true of the rules that I'm left wit
   start: Start,
   session: List<Typed>,
 ) {
-  var game = Game.new()
-  _ = game.answer("stag {start}")
+  var game = game_after(["stag {start}"])
   for typed in session {
     line = typed.line(game.stag())
     var tried = copy game
@@ -321,7 +312,7 @@ fn Page.line(self) -> Text {
 }
 
 fn Page.listing(self, allowance: Int) -> Text {
-  size = @bodies.values().sum(body => body.size - body.count("(") - body.count(")"))
+  size = model.size_of(@bodies.values())
   if size == 0 { return "You have no rules. The allowance is {allowance}." }
   excess = if size > allowance { ", which is {size - allowance} too many" } else { "" }
   "{@line()}    (size {size} of {allowance}{excess})"

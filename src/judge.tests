@@ -57,7 +57,7 @@ test "the last stags need more than their shed pairs show" {
 
 fn verdict_by_model(stag: Stag, bodies: [Text]) -> Verdict {
   leans = stag.stub is :leaning
-  size = bodies.sum(body => body.size - body.count("(") - body.count(")"))
+  size = model.size_of(bodies)
   for year in 1..=stag.last_year {
     if year == stag.shed_years + 1 and size > stag.allowance { return :too_long }
     lines = model.lines_in_year(leans, bodies, year)

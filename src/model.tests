@@ -43,6 +43,11 @@ pub fn bodies_of(line: Str) -> List<Text> {
   })
 }
 
+// Counts the strokes and tips.
+pub fn size_of(bodies: [Text]) -> Int {
+  bodies.sum(body => body.size - body.count("(") - body.count(")"))
+}
+
 pub type Point = (Int, Int)
 pub data Line { from: Point, to: Point }
 
@@ -169,7 +174,7 @@ pub fn drawing(lines: [Line]) -> Map<Point, Char> {
 pub type Made = stars(List<Point>) | wrong_size | crosses(Int) | leaves(Int) | grows_nothing
 
 pub fn made(leans: Bool, bodies: [Text], shed_years: Int, last_year: Int) -> Made {
-  size = bodies.sum(body => body.size - body.count("(") - body.count(")"))
+  size = size_of(bodies)
   if size < 1 or size > 30 { return :wrong_size }
   for year in 1..=last_year {
     lines = lines_in_year(leans, bodies, year)

@@ -1,28 +1,10 @@
 // These tests make and meet new stags as a player does, by typing lines.
 import ./game { Game }
+import ./player { drawn, game_after, idle_answer, spike, thorn }
 import ./stags { herd }
 import ./wild
 
-const thorn = "nrswc3tjnztsamzaguqfi2dfebkgq33sny5gcpk6fa6gekk6me5wepk6mk5gk7n5"
-const spike = "ovyhe2lhnb2camjagiqfg4djnnssamr2me6v4ym24y2hm"
-
-fn game_after(lines: [Str]) -> Game {
-  var game = Game.new()
-  for line in lines { _ = game.answer(line) }
-  game
-}
-
-// Returns the answer to a line that has to leave the game as it was.
-fn idle_answer(game: Game, line: Str) -> Text {
-  var after = copy game
-  answer = after.answer(line)
-  expect after == game
-  answer
-}
-
 fn make(rules: Str, words: Str) -> Text { idle_answer(game_after([rules]), "make {words}") }
-
-fn drawn(lines: [Str]) -> Text { lines.join("\n") }
 
 test "make shows the win and the code, even for rules that are over the allowance" {
   expect make("b = ^b; a = ^(<b)^a", "leaning 3 5 The Thorn") == drawn([

@@ -1,6 +1,7 @@
 // These tests write rules and try them in one line, as a player does.
 import ./game { Game }
 import ./model { Draft }
+import ./player { game_after, idle_answer, thorn }
 import ./stags { herd }
 
 const not_a_rule = "A rule starts with one letter and an equals sign, as in a = ^a."
@@ -12,12 +13,6 @@ fn too_large(size: Int, allowance: Int) -> Text {
     + "Shorten them, or end the line with ; grow."
 }
 
-fn game_after(lines: [Str]) -> Game {
-  var game = Game.new()
-  for line in lines { _ = game.answer(line) }
-  game
-}
-
 // Types the rules and the command on one line, which has to do just what they do on two.
 fn try_at_once(edit game: Game, rules: Str, command: Str) -> Text {
   var twin = copy game
@@ -25,14 +20,6 @@ fn try_at_once(edit game: Game, rules: Str, command: Str) -> Text {
   shown = twin.answer(command)
   answer = game.answer("{rules};{command}")
   expect answer == "{listed}\n\n{shown}" and game == twin
-  answer
-}
-
-// Returns the answer to a line that has to leave the game as it was.
-fn idle_answer(game: Game, line: Str) -> Text {
-  var after = copy game
-  answer = after.answer(line)
-  expect after == game
   answer
 }
 
@@ -86,7 +73,7 @@ test "rules that are too long for grow are kept" {
 }
 
 test "a stag who has joined the herd can be tried and solved in one line" {
-  var game = game_after(["meet nrswc3tjnztsamzaguqfi2dfebkgq33sny5gcpk6fa6gekk6me5wepk6mk5gk7n5"])
+  var game = game_after(["meet {thorn}"])
   expect try_at_once(edit game, "a = ^(<b)^a", " year 5")
     .starts_with("a = ^(<b)^a    (size 5 of 7)\n\nYour year 5,")
   expect try_at_once(edit game, "b = ^b", " grow").contains("Year 5. The Thorn lifts his head")

@@ -1,10 +1,9 @@
 import ./grid { Heading, Stroke }
 import ./growth { Growth, grow }
+import ./player { drawn }
 import ./rules { Rules }
 
 fn grown(line: Str, years: Int) -> Growth { grow(:leaning, Rules.parse(line), years) }
-
-fn drawn(lines: [Str]) -> Text { lines.join("\n") }
 
 test "the left antler mirrors the right, whose tips have letters" {
   growth = grown("a = ^(<b)(>^)^a", 1)

@@ -1,5 +1,6 @@
 import ./judge { judge }
 import ./model { Draft, Point }
+import ./player { drawn, read_chart }
 import ./stags { herd }
 import ./wild
 
@@ -8,8 +9,6 @@ fn shown(number: Int, line: Str) -> Text {
   rules = Rules.parse(line)
   outcome(stag, rules, judge(stag, rules))
 }
-
-fn drawn(lines: [Str]) -> Text { lines.join("\n") }
 
 test "every puzzle and every victory is whole, and fits the page" {
   stag = herd[each(0..herd.size)]
@@ -253,17 +252,10 @@ test "where tines cross, a star is touched by the bone that grew before growth s
   ])
 }
 
-// Reads the chart in the text by its rulers, and returns what each cell above the head shows.
-fn read_chart(text: Str) -> Map<Point, Char> {
-  lines = text.lines()
-  middle = lines[2].find_bytes("0") else panic("the ruler follows the heading")
-  var seen = Map<Point, Char>()
-  for line in lines[3..] {
-    row = line.first_bytes(2).trim().to_int() else continue
-    for across in 2..line.size { seen[(across - middle, row)] = Char(line[across]) }
-  }
-
-  seen
+// Expects the ruler straight after the heading, with no note that something is left out.
+fn read_whole_chart(text: Str) -> Map<Point, Char> {
+  expect text.lines()[2].trim().starts_with("0")
+  read_chart(text)
 }
 
 // Only an X, or the letter of a tip that's in the star's own cell, may cover a star.
@@ -277,7 +269,7 @@ fn expect_true_stars(stag: Stag, bodies: [Text]) {
     }
 
     text = one_year(stag, rules, year)
-    seen = read_chart(text)
+    seen = read_whole_chart(text)
     for star in stag.stars {
       point: Point = (star.column, star.row)
       var wanted: Char = if remains.lines.any(line => line.to == point) { '*' } else { '?' }
@@ -339,7 +331,7 @@ test "a stag's last year shows a ? exactly where grow says that a star is missed
         listed += [(numbers[1], numbers[0]), (-numbers[1], numbers[0])]
       }
 
-      seen = read_chart(one_year(stag, rules, stag.last_year))
+      seen = read_whole_chart(one_year(stag, rules, stag.last_year))
       expect seen.keys().filter(point => seen[point] == '?').sorted() == listed.sorted()
       misses += listed.size
     }
