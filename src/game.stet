@@ -1,7 +1,8 @@
 // A session of the game, which answers each line that the player types. It uses no ports.
 import ./code
-import ./command { Command, Request }
-import ./design { Design, max_last_year, max_name_size }
+import ./command { Request }
+import ./design { Design }
+import ./help { how_to_make, how_to_play }
 import ./judge { judge }
 import ./line { Line }
 import ./refusal { Refusal }
@@ -9,12 +10,6 @@ import ./rules { Rules }
 import ./stags { Stag }
 import ./views
 import ./wild
-
-const how_to_play: Str = embed "help.txt"
-const how_to_make = """
-  Type make, upright or leaning, his shed years, a later last year up to {max_last_year},
-  and a name of up to {max_name_size} letters, digits and spaces.
-  """
 
 const not_understood =
   "That's neither a rule, such as a = ^a, nor a command. Type help to list them."
@@ -126,23 +121,12 @@ fn Game.carry_out(edit self, request: Request) -> Text {
     :wild => @meet_wild(number)
     :make => @make(operand)
     :meet => @meet_by_code(operand)
-    :help => help()
+    :help => help.text()
     :quit => {
       @is_over = true
       "The herd moves on."
     }
   }
-}
-
-fn help() -> Text {
-  var text = "{how_to_play}\n"
-  text.add("  a = ^a    write a rule, or several with ; between them\n  a =       erase a rule")
-  text.add("\n  ; grow    end a line of rules with ; grow or ; year N, to try them at once")
-  for command in Command.all {
-    text.add("\n  {"{command.name} {command.operand}".pad_end(10)}{command.purpose}")
-  }
-
-  text
 }
 
 fn Game.write_rules(edit self, written: Str) {

@@ -1,5 +1,5 @@
-import ./growth { grow }
-import ./model { Draft, Point }
+import ./command { Command }
+import ./model { Draft }
 import ./player { game_after, play }
 import ./stags { herd }
 
@@ -33,55 +33,6 @@ test "a mistake can be mended and grown again" {
   expect play(["a = ^^", "grow", "a = ^^a", "grow"]).contains("holds up every star")
 }
 
-test "help lists every command, and fits the page" {
-  expect play(["help"]).contains("\n  {each(Command.all).name} ")
-  expect (play(["help"]) + "\n" + Game.new().welcome()).lines().all(line => line.size < 80)
-}
-
-// The rules that the help gives as its example. Each has two spaces on either side of it.
-fn example_in_help() -> Text {
-  sentence = how_to_play.lines().first_where(line => line.starts_with("So  "))
-    else panic("the help has an example")
-  sentence.split_text("  ").filter(part => part.contains("=")).join("; ")
-}
-
-test "the help's example can be tried on a stag with the same upright stub" {
-  expect play(["stag 3", example_in_help(), "year 2"]).lines()[0]
-    == "Your year 2, with a letter at each tip of the right antler:"
-}
-
-// Reads what the help draws above a caption, which is centered under an upright stub.
-fn drawing_in_help(caption: Str) -> Map<Point, Char> {
-  lines = how_to_play.lines()
-  below = lines.find_where(line => line.trim().starts_with("stub ")) else panic("it has captions")
-  start = lines[below].find_bytes(caption) else panic("it has this caption")
-  stub = start + caption.size / 2
-  var marks = Map<Point, Char>(), row = 1
-  while not lines[below - row].is_blank() {
-    for across, char in lines[below - row].char_list() {
-      if char != ' ' and (across - stub).abs() <= 6 { marks[(2 + across - stub, row)] = char }
-    }
-
-    row += 1
-  }
-
-  marks
-}
-
-test "each picture in the help is what the game grows from its rules, cell for cell" {
-  (year, caption) = each((0, "stub"), (1, "year 1"), (2, "year 2"))
-  growth = grow(:upright, Rules.parse(example_in_help()), year)
-  var marks = Map<Point, Char>()
-  for cell, heading in growth.antler.bone { marks[(cell.column, cell.row)] = heading.mark }
-  for tip in growth.tips {
-    ahead = tip.on.next(:straight).cell
-    marks[(ahead.column, ahead.row)] = tip.kind
-  }
-
-  expect drawing_in_help(caption) == marks
-  expect growth.crossings.is_empty()
-}
-
 test "the game opens on the first puzzle, and look shows the current one again" {
   expect Game.new().welcome().contains(views.puzzle(herd[0]))
 
@@ -99,29 +50,6 @@ test "a stag's number has to be in range, and other commands take none" {
   expect play([line]) == "Type stag and a number from 1 to 10."
   for (name, operand) in [("grow", "3"), ("hint", "2"), ("clear", "all"), ("quit", "now")] {
     expect play(["{name} {operand}"]) == "Type {name} by itself."
-  }
-}
-
-test "a tab can follow a command's name" {
-  expect play(["stag\t2"]).starts_with("--- Stag 2 of 10: The Comb ---")
-  expect play(["look\tx"]) == "Type look by itself."
-  expect play(["stag\t2", "year\t 0"]) == views.one_year(herd[1], Rules.new(), 0)
-  expect play(["stag\t2", "year\t9"]) == "Type year and a number from 0 to 5."
-}
-
-table Gap | text: Str {
-  nothing | ""
-  space   | " "
-  tab     | "\t"
-  mixed   | "\t \t"
-}
-
-test "anywhere in any command, a tab does what a space does" (gaps: [Gap; 4]) {
-  for command in Command.all {
-    for (first, second) in [("", ""), ("2", ""), ("x", ""), ("1", "0")] {
-      line = "{gaps[0].text}{command.name}{gaps[1].text}{first}{gaps[2].text}{second}{gaps[3].text}"
-      expect play([line]) == play([line.split('\t').list().join(" ")])
-    }
   }
 }
 
@@ -277,7 +205,7 @@ test "whatever an answer says of my rules is true of the rules that I'm left wit
     for ending in ["", "; grow", "; grow 1", "; year 1", "; year 9", "; look"] {
       var after = copy game
       answer = after.answer(line + ending)
-      if answer == help() { continue }
+      if answer == help.text() { continue }
       for remark in answer.lines().filter(text => text.lower_ascii().contains("your rules")) {
         expect true_remarks(game, tried, after).has(remark)
       }

@@ -280,14 +280,3 @@ test "a wild stag's number has to be in range" {
     expect idle_answer(game, "wild {text}") == "Type wild and a number from 1 to 9999."
   }
 }
-
-test "help has a line for each new command" {
-  expect idle_answer(Game.new(), "help").ends_with(drawn([
-    `  next      go to the next stag that isn't solved`,
-    `  wild N    meet wild stag N, from 1 to 9999`,
-    `  make ...  make a stag from your rules, as in make leaning 3 5 The Thorn`,
-    `  meet CODE meet a stag that somebody made`,
-    `  help      explain the game`,
-    `  quit      leave`,
-  ]))
-}

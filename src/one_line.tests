@@ -139,17 +139,6 @@ test "a mistake in a rule comes first, and the earlier rules aren't grown" {
   expect_refusal(game_after([each("a = ^^a", "a = ^^^a")]), "a = ^(<^; {command}", unclosed)
 }
 
-test "help tells of it after erasing a rule, and the welcome doesn't" {
-  expect idle_answer(Game.new(), "help").contains(
-    [
-      "  a =       erase a rule",
-      "  ; grow    end a line of rules with ; grow or ; year N, to try them at once",
-      "  grow      try your rules, year after year",
-    ].join("\n")
-  )
-  expect not Game.new().welcome().contains("; grow")
-}
-
 table Blank       | text: Str {
   nothing         | ""
   space           | " "
