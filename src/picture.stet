@@ -73,22 +73,24 @@ fn Picture.frame(self) -> Frame {
   frame
 }
 
-fn Picture.row_text(self, row: Coordinate, half_width: Coordinate) -> Text {
-  var text = ""
-  for column in -half_width..=half_width {
-    text.push_char(@marks.get(Cell { column, row }) else ' ')
-  }
-
-  text
-}
-
-fn Picture.lines(self) -> List<Text> {
-  frame = @frame()
+// Returns the note if the picture is cropped, then any ruler, and then each row after its label.
+fn Picture.layout(self, frame: Frame, ruler: Text?, label: fn(Coordinate) -> Text) -> List<Text> {
   var lines = List<Text>()
   if @is_cropped { lines.push(cropped_note) }
-  for row in reverse frame.bottom..frame.top + 1 { lines.push(@row_text(row, frame.half_width)) }
+  if ruler is some(line) { lines.push(line) }
+  for row in reverse frame.bottom..frame.top + 1 {
+    var line = label(row)
+    for column in -frame.half_width..=frame.half_width {
+      line.push_char(@marks.get(Cell { column, row }) else ' ')
+    }
+
+    lines.push(line)
+  }
+
   lines
 }
+
+fn Picture.lines(self) -> List<Text> { @layout(@frame(), none, _ => "") }
 
 fn joined(lines: [Text]) -> Text { lines.map(line => copy line.trim_end()).join("\n") }
 
@@ -103,14 +105,12 @@ pub fn Picture.chart(take self) -> Text {
     for row in 1..=frame.top { _ = @marks.get_or_insert(Cell { column, row }, '.') }
   }
 
-  var lines: List<Text> = ["    {ruler}"]
-  if @is_cropped { lines.insert(0, cropped_note) }
-  for row in reverse frame.bottom..frame.top + 1 {
-    label = if row > 0 { "{row}" } else { "" }
-    lines.push("{label.pad_start(2)}  {@row_text(row, frame.half_width)}")
-  }
+  joined(@layout(frame, "    {ruler}", row_label))
+}
 
-  joined(lines)
+// Only the rows above the head have numbers.
+fn row_label(row: Coordinate) -> Text {
+  if row > 0 { "{row}  ".pad_start(4) } else { "    " }
 }
 
 pub data Panel { caption: Text, picture: Picture }

@@ -13,6 +13,15 @@ fn paragraphs(parts: [Text]) -> Text { parts.join("\n\n") }
 
 fn place(cell: Cell) -> Text { "row {cell.row}, column {cell.column}" }
 
+fn goes_wrong(year: Int, what: Str) -> Text { "Year {year} goes wrong: {what}." }
+
+// Puts an X on every crossing, and returns the words that direct the player to those in `named`.
+// They're `to_an_x` only if the picture shows one of those.
+fn mark_crossings(edit picture: Picture, crossings: [Cell], named: [Cell], to_an_x: Str) -> Text {
+  picture.put_on_both_sides(crossings, 'X')
+  if named.any(cell => picture.shows(cell, 'X')) { to_an_x } else { "out of the picture" }
+}
+
 pub fn puzzle(stag: Stag) -> Text {
   var shed_pairs = List<Panel>()
   for year in 0..=stag.shed_years {
@@ -43,12 +52,10 @@ pub fn one_year(stag: Stag, rules: Rules, year: Int) -> Text {
   growth = grow(stag.stub, rules, year)
   var picture = under_the_stars(stag, growth.antler)
   picture.label_tips(growth.tips)
-  picture.put_on_both_sides(growth.crossings, 'X')
   heading = if growth.crossings.is_empty() {
     "Your year {year}, with a letter at each tip of the right antler:"
   } else {
-    is_drawn = growth.crossings.any(cell => picture.shows(cell, 'X'))
-    directions = if is_drawn { "at X" } else { "out of the picture" }
+    directions = mark_crossings(edit picture, growth.crossings, growth.crossings, "at X")
     "Your tines cross in year {growth.year}, {directions}, and nothing grows after that:"
   }
 
@@ -84,8 +91,7 @@ pub fn rejection(design: Design, flaw: Flaw) -> Text {
   match flaw {
     :wrong_size => "His habits need a size from 1 to {max_habits_size}."
     :crosses(year) => crossing(design.stub, design.habits, year)
-    :leaves_the_sky(year) =>
-      "Year {year} goes wrong: he leaves the sky, rows and columns 1 to {sky_size}."
+    :leaves_the_sky(year) => goes_wrong(year, "he leaves the sky, rows and columns 1 to {sky_size}")
     :grows_nothing => "He grows nothing after year {design.shed_years}."
   }
 }
@@ -114,12 +120,11 @@ fn year_before(stub: Stub, rules: Rules, year: Int) -> Panel {
 fn crossing(stub: Stub, rules: Rules, year: Int) -> Text {
   growth = grow(stub, rules, year)
   var picture = Picture(growth.antler)
-  picture.put_on_both_sides(growth.crossings, 'X')
   first = growth.crossings[0]
   what = if first.column == 0 { "the two antlers meet" } else { "tines cross" }
-  directions = if picture.shows(first, 'X') { "marked X" } else { "out of the picture" }
+  directions = mark_crossings(edit picture, growth.crossings, [first], "marked X")
   paragraphs([
-    "Year {year} goes wrong: {what} at {place(first)}, {directions}.",
+    goes_wrong(year, "{what} at {place(first)}, {directions}"),
     gallery([year_before(stub, rules, year), Panel { caption: "your year {year}", picture }]),
   ])
 }
@@ -154,7 +159,7 @@ fn mismatch(stag: Stag, rules: Rules, year: Int) -> Text {
   }
 
   paragraphs([
-    "Year {year} goes wrong: that isn't the pair that he shed.",
+    goes_wrong(year, "that isn't the pair that he shed"),
     gallery([
       year_before(stag.stub, rules, year),
       Panel { caption: "your year {year}", picture },
@@ -168,7 +173,7 @@ fn missed_stars(stag: Stag, rules: Rules, year: Int) -> Text {
   grown = grow(stag.stub, rules, year).antler
   missed = untouched_stars(stag, grown)
   paragraphs([
-    "Year {year} goes wrong: every shed pair matches, but he misses the stars marked ?.",
+    goes_wrong(year, "every shed pair matches, but he misses the stars marked ?"),
     under_the_stars(stag, grown).chart(),
     "On the right antler:\n{missed.map(star => "  ?  {place(star)}").join("\n")}",
   ])
