@@ -1,6 +1,5 @@
 // Makes a new stag out of a stub, some years, a name and his habits.
-import ./antler { Antler }
-import ./grid { Cell }
+import ./grid { Cell, sky_size }
 import ./growth { Stub, grow }
 import ./judge { judge }
 import ./rules { Rules }
@@ -9,7 +8,6 @@ import ./stags { Stag }
 pub const max_last_year = 8
 pub const max_name_size = 30
 pub const max_habits_size = 30
-pub const sky_size = 36
 const max_stars = 7
 
 pub data Design { stub: Stub, shed_years: Int, last_year: Size, name: Text, habits: Rules }
@@ -48,8 +46,9 @@ pub fn Design.stag(self) -> Stag {
   }
 
   // The latest stroke always ends a tine, so there's a new end if anything at all has grown.
-  shed = @antler(@shed_years)
-  new_ends = @antler(@last_year).ends().filter(cell => not shed.bone.has(cell))
+  shed = grow(@stub, @habits, @shed_years).antler
+  last = grow(@stub, @habits, @last_year).antler
+  new_ends = last.ends().filter(cell => not shed.bone.has(cell))
   if new_ends.is_empty() { fail Flaw.grows_nothing }
 
   Stag {
@@ -64,8 +63,6 @@ pub fn Design.stag(self) -> Stag {
     hints: [],
   }
 }
-
-pub fn Design.antler(self, year: Int) -> Antler { grow(@stub, @habits, year).antler }
 
 fn is_in_sky(cell: Cell) -> Bool { 1 <= cell.row <= sky_size and 1 <= cell.column <= sky_size }
 

@@ -30,7 +30,9 @@ pub type Game {
   pub readonly is_over: Bool = false,
 }
   claim @attempts.size == @herd.size and 0 <= @current < @herd.size <= 99
-  claim every index, stag in @herd { index < 10 or judge(stag, stag.habits) is :won }
+
+  // Every stag who has joined can be solved. For those that the herd begins with, that's tested.
+  claim every index, stag in @herd { index < stags.herd.size or judge(stag, stag.habits) is :won }
   claim every index, attempt in @attempts { attempt.hints_seen <= @herd[index].hints.size }
   claim every method { is_fair_change(old self, self) }
 

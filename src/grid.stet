@@ -11,6 +11,10 @@ pub fn off_the_grid() -> never {
 // Columns count rightward from the middle of the stag's head, and rows upward from the top of it.
 pub data Cell { column: Coordinate, row: Coordinate }
 
+// The sky has rows and columns from 1 to this. A made stag has to stay within it, and a picture
+// reaches as far, so he's always shown whole.
+pub const sky_size = 36
+
 fn cell_at(column: Int, row: Int) -> Cell {
   Cell {
     column: Coordinate.of(column) else off_the_grid(),

@@ -1,13 +1,13 @@
 // Draws a stag and his antlers in text.
 import ./antler { Antler }
-import ./grid { Cell, Coordinate }
+import ./grid { Cell, Coordinate, sky_size }
 import ./growth { Tip }
 
 const page_width = 79
 
 // A picture shows this many cells each way from the top of the head, which fits the page with its
-// rulers. Every stag is within it, but a player's rules can grow much further.
-const reach = 36
+// rulers. Every stag is within the sky, but a player's rules can grow much further.
+const reach = sky_size
 const cropped_note = "(Some of it is out of the picture.)"
 
 const head: List<Text> = [`<\.---./>`, `  \o o/  `, `   (_)   `]

@@ -1,8 +1,8 @@
 // What the player is shown of a stag, and of the antlers that their rules grow.
 import ./antler { Antler }
 import ./code
-import ./design { Design, Flaw, max_habits_size, sky_size }
-import ./grid { Cell }
+import ./design { Design, Flaw, max_habits_size }
+import ./grid { Cell, sky_size }
 import ./growth { Stub, grow }
 import ./judge { Verdict, untouched_stars }
 import ./picture { Panel, Picture, gallery }

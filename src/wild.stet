@@ -3,6 +3,7 @@
 import random { Rng }
 import ./antler { Antler }
 import ./design { Design }
+import ./grid { Cell }
 import ./growth { Stub, grow }
 import ./judge { judge }
 import ./rules { Kind, Rules }
@@ -12,6 +13,11 @@ pub const last_number = 9999
 
 // This is only here so that the search is sure to end. A test finds every stag within it.
 const max_tries = 100_000
+
+// NOTES.md sets these limits, which keep a wild stag in line with the first ten. None of those has
+// a larger allowance, and only The Pricket has fewer stars.
+const max_allowance = 14
+const min_stars = 3
 
 // Habits with gaps in them: `!` is a veer, `*` is any stroke, and `?` is a stroke or nothing.
 // Each has a main beam that keeps growing and forking.
@@ -46,9 +52,10 @@ pub fn stag(number: Int) -> Stag? {
       habits: Rules.parse(filled_in(pattern, edit rng)) catch _ { continue },
     }
 
-    if not looks_like_an_antler(design.antler(shed_years)) { continue }
+    if not looks_like_an_antler(grow(design.stub, design.habits, shed_years).antler) { continue }
     found = design.stag() catch _ { continue }
-    if found.allowance <= 14 and found.stars.size >= 3 and is_given_away(found) { return found }
+    if found.allowance > max_allowance or found.stars.size < min_stars { continue }
+    if uses_every_rule_early(found) { return found }
   }
 
   none
@@ -75,16 +82,29 @@ fn filled_in(pattern: Str, edit rng: Rng) -> Text {
   line
 }
 
-// An antler has several points, none of which droops, and it rises well above the head as it
-// spreads.
-fn looks_like_an_antler(antler: Antler) -> Bool {
-  antler.bone.all((cell, heading) => heading.rows >= 0 and cell.column / 2 <= cell.row + 2)
-    and antler.bone.any((cell, _) => cell.row >= 6)
-    and antler.ends().size >= 3
+// These were chosen by eye. An antler has several points, and stands well above the head.
+const min_points = 3
+const min_height = 6
+
+// It also rises as it spreads, and doesn't lie flat. So all of it is on or above a slope that
+// starts a little below the top of the head, and climbs a row for every so many columns.
+const slope_first_row = -2
+const slope_columns_per_row = 2
+
+fn is_above_the_slope(cell: Cell) -> Bool {
+  cell.row >= slope_first_row + cell.column / slope_columns_per_row
 }
 
-// Each rule is first used before his last shed year, so a later pair shows what it led to.
-fn is_given_away(found: Stag) -> Bool {
+fn looks_like_an_antler(antler: Antler) -> Bool {
+  // No stroke droops.
+  antler.bone.all((cell, heading) => heading.rows >= 0 and is_above_the_slope(cell))
+    and antler.bone.any((cell, _) => cell.row >= min_height)
+    and antler.ends().size >= min_points
+}
+
+// Each rule is first used before his last shed year, so a later pair shows what it led to. The
+// pairs may still fit other rules, as Wild 110's do, and then only his stars tell them apart.
+fn uses_every_rule_early(found: Stag) -> Bool {
   var used = Set<Kind>()
   for year in 1..found.shed_years {
     for tip in grow(found.stub, found.habits, year - 1).tips { used.add(tip.kind) }
