@@ -11,7 +11,7 @@ fn forged(text: [u8]) -> Text {
   codec.base32(concat([text, crc.crc32(0, text).be_bytes()])).lower_ascii().replace("=", "")
 }
 
-test "the ticket's codes are written, and read in either case" {
+test "known codes are written as they've always been, and read in either case" {
   (code, stag) = each(
     (thorn, made("leaning 3 5 The Thorn", "b = ^b; a = ^(<b)^a")),
     (spike, made("upright 1 2 Spike 2", "a = ^a")),

@@ -4,12 +4,13 @@ import ./grid { Cell, Heading, Stroke }
 import ./plan { Plan, pen_after, planned, year_after }
 import ./rules { Kind, Rule, Rules, open_forks_in }
 
-// The stub of bone that a right antler grows from, and the kind of the tip that it starts with.
+// The stub of bone that a right antler grows from. Stubs differ only in which way they point.
 pub table Stub | heading: Heading {
   upright      | :up
   leaning      | :up_right
 }
 
+// Every stub is in this cell, and ends in a tip of this kind.
 const stub_cell = Cell { column: 2, row: 1 }
 pub const first_kind: Kind = 'a'
 

@@ -170,7 +170,7 @@ pub fn drawing(lines: [Line]) -> Map<Point, Char> {
   })
 }
 
-// What comes of `make`, in the ticket's words: the stars, or the first reason to refuse.
+// What comes of `make`, by the rules in NOTES.md: the stars, or the first reason to refuse.
 pub type Made = stars(List<Point>) | wrong_size | crosses(Int) | leaves(Int) | grows_nothing
 
 pub fn made(leans: Bool, bodies: [Text], shed_years: Int, last_year: Int) -> Made {

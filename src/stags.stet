@@ -4,11 +4,13 @@ import ./grid { Cell, Coordinate }
 import ./growth { Stub, grow }
 import ./rules { Rules }
 
+// His habits are his secret. They grow his shed pairs, and a made stag's picture and code come from
+// them too. The judge never compares the player's rules with them, so other rules can win.
 pub data Stag {
   name: Text,
   story: Text,
   stub: Stub,
-  habits: Rules,  // His secret. It's only used to grow the shed pairs, so other rules can win too.
+  habits: Rules,
   shed_years: Int,
   last_year: Size,
   allowance: Size,

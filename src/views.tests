@@ -371,22 +371,35 @@ test "missed stars are marked and listed, and the others are held" {
 expect shown(1, "a = ^^a; b = ^^").contains("their size is 5 and the allowance is 3.")
 
 // What a player would look for in the feedback, to tell which verdict it gives.
-fn telling_words(verdict: Verdict) -> Str {
+fn telling_words(stag: Stag, bodies: [Text], verdict: Verdict) -> Text {
   match verdict {
     :won => "holds up every star"
     :too_long => "Shorten them"
-    :wrong(_, :crossed) => "marked X"
+    :wrong(year, :crossed) => {
+      (column, row) = model.remains_of_year(stag.stub is :leaning, bodies, year).stops[0]
+      is_in_picture = column <= 36 and -36 <= row <= 36
+      "row {row}, column {column}, {if is_in_picture { "marked X" } else { "out of the picture" }}."
+    }
     :wrong(_, :mismatched) => "isn't the pair that he shed"
     :wrong(_, :missed_stars) => "misses the stars"
   }
 }
 
-test "in any year, the feedback names the fault that the judge found" (draft: Draft) {
+fn expect_fault_named(last_body: Str) {
   for stag in herd {
-    rules = Rules.parse(model.line_of(habits_ending_in(stag, draft.body())))
+    bodies = habits_ending_in(stag, last_body)
+    rules = Rules.parse(model.line_of(bodies))
     verdict = judge(stag, rules)
-    expect outcome(stag, rules, verdict).contains(telling_words(verdict))
+    expect outcome(stag, rules, verdict).contains(telling_words(stag, bodies, verdict))
   }
+}
+
+test "in any year, the feedback names the fault that the judge found" (draft: Draft) {
+  expect_fault_named(draft.body())
+}
+
+test "it names a crossing that's out of the picture too" {
+  expect_fault_named("{"^".repeat(40)}(^)^")
 }
 
 test "a crossing in a stag's last year is reported as one" {

@@ -11,7 +11,8 @@ fn last_shed_lines(wild: Stag) -> List<Line> {
 
 expect stag(0) is none and stag(10000) is none
 
-fn expect_ticket_rules(wild: Stag) {
+// These are the rules that NOTES.md gives for a wild stag.
+fn expect_fit_to_be_wild(wild: Stag) {
   expect code.decode(code.encode(wild)) == wild and judge(wild, wild.habits) == :won
   expect wild.shed_years is 3 | 4 and wild.stars.size >= 3 and wild.allowance <= 14
 
@@ -34,14 +35,14 @@ const checksums: List<u32> = [
   0x7ef66b7b, 0xa85a01ed,
 ]
 
-test "every wild stag keeps to the ticket's rules, and is the stag that he's always been" {
+test "every wild stag keeps to the rules in NOTES.md, and is the stag that he's always been" {
   set_time_limit(120s)
   thousand = each(0..10)
   var checksum: u32 = 0
   for number in 1000 * thousand + 1..=min(1000 * thousand + 1000, 9999) {
     wild = found(number)
     expect wild.name == "Wild {number}"
-    expect_ticket_rules(wild)
+    expect_fit_to_be_wild(wild)
     checksum = crc.crc32(checksum, code.encode(wild))
   }
 
