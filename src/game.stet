@@ -101,6 +101,11 @@ fn Game.act_on(edit self, line: Line) -> Text {
 }
 
 fn Game.carry_out(edit self, request: Request) -> Text {
+  claim if fails { identical(self, old self) }
+  claim if succeeds and request.command is not :clear {
+    every index, attempt in old @attempts { @attempts[index].rules == attempt.rules }
+  }
+
   command = request.command
   if request.operand is not none and command.operand == "" {
     fail Refusal.because("Type {command.name} by itself.")
