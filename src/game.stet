@@ -130,7 +130,7 @@ fn Game.carry_out(edit self, request: Request) -> Text {
     :wild => @meet_wild(number)
     :make => @make(operand)
     :meet => @meet_by_code(operand)
-    :help => help.text()
+    :help => help.page
     :quit => {
       @is_over = true
       "The herd moves on."

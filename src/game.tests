@@ -205,7 +205,7 @@ test "whatever an answer says of my rules is true of the rules that I'm left wit
     for ending in ["", "; grow", "; grow 1", "; year 1", "; year 9", "; look"] {
       var after = copy game
       answer = after.answer(line + ending)
-      if answer == help.text() { continue }
+      if answer == help.page { continue }
       for remark in answer.lines().filter(text => text.lower_ascii().contains("your rules")) {
         expect true_remarks(game, tried, after).has(remark)
       }

@@ -8,8 +8,10 @@ pub const how_to_make = """
   and a name of up to {max_name_size} letters, digits and spaces.
   """
 
-// The answer to `help`, which is how to play and then a list of all that can be typed.
-pub fn text() -> Text {
+// The answer to `help`.
+pub const page: Text = "{how_to_play}\n{all_that_can_be_typed()}"
+
+fn all_that_can_be_typed() -> Text {
   var entries: List<Text> = [
     entry("a = ^a", "write a rule, or several with ; between them"),
     entry("a =", "erase a rule"),
@@ -20,7 +22,7 @@ pub fn text() -> Text {
     entries.push(entry("{command.name} {command.operand}", command.purpose))
   }
 
-  "{how_to_play}\n{entries.join("\n")}"
+  entries.join("\n")
 }
 
 fn entry(usage: Str, purpose: Str) -> Text { "  {usage.pad_end(10)}{purpose}" }

@@ -3,8 +3,8 @@
 // A refusal that's about the rules holds facts and not words, since those rules may be taken back.
 pub type Refusal = because(reason: Text) | over_allowance(size: Int, allowance: Int)
 
-pub fn Refusal.for_command(self) -> Text {
-  match self {
+pub fn Refusal.for_command(take self) -> Text {
+  match take self {
     :because(reason) => reason
     :over_allowance(_, _) => "Your rules are over the allowance. Shorten them first, or type grow."
   }

@@ -1,7 +1,6 @@
 // The wild stags. Each is the first good one that turns up in a search that's seeded by his number.
 // Players know them by number, so an edit that changes the search takes their stags away.
 import random { Rng }
-import ./antler { Antler }
 import ./design { Design }
 import ./grid { Cell }
 import ./growth { Stub, grow }
@@ -52,7 +51,7 @@ pub fn stag(number: Int) -> Stag? {
       habits: Rules.parse(filled_in(pattern, edit rng)) catch _ { continue },
     }
 
-    if not looks_like_an_antler(grow(design.stub, design.habits, shed_years).antler) { continue }
+    if not looks_like_an_antler(design) { continue }
     found = design.stag() catch _ { continue }
     if found.allowance > max_allowance or found.stars.size < min_stars { continue }
     if uses_every_rule_early(found) { return found }
@@ -95,7 +94,10 @@ fn is_above_the_slope(cell: Cell) -> Bool {
   cell.row >= slope_first_row + cell.column / slope_columns_per_row
 }
 
-fn looks_like_an_antler(antler: Antler) -> Bool {
+// Goes by his last shed pair.
+fn looks_like_an_antler(design: Design) -> Bool {
+  antler = grow(design.stub, design.habits, design.shed_years).antler
+
   // No stroke droops.
   antler.bone.all((cell, heading) => heading.rows >= 0 and is_above_the_slope(cell))
     and antler.bone.any((cell, _) => cell.row >= min_height)
