@@ -31,9 +31,10 @@
 - A line with an `=` is a line of rules, unless its first word is `make`, `meet` or `wild`.
 - In a rule, a tip is the last thing on its tine, and a fork begins with a stroke.
 - A line of rules ends in a command if the part after its last `;` has no `=` and its first word is
-  `grow` or `year`. Every other part is a rule. The answer is the list of rules, a blank line and
-  the command's answer, and the rules are kept whatever `grow` finds. If the line is refused, the
-  answer is just the first of these reasons that applies, and "Your rules haven't changed."
+  `grow` or `year`. That part is read as it would be on a line by itself, and every other part is a
+  rule. The answer is the list of rules, a blank line and the command's answer, and the rules are
+  kept whatever `grow` finds. If the line is refused, the answer is just the first of these reasons
+  that applies, and "Your rules haven't changed."
   1. A rule has a mistake.
   2. The command is `year`, and my rules would be over the allowance. I'm told the size that they'd
      all have had, and to shorten them or end the line with `; grow`.
